@@ -1,0 +1,119 @@
+// An auction in progress. The ledger is the only state: purses and baskets are worked out from it.
+import ./auction { Auction, Fish, opening_price }
+
+pub type Buyer = cook | rival(Size)
+pub type Move = buy | pass
+pub type Status = playing | won | lost
+
+// The price at which a rival takes a crate, or 0 if they let it go at any price.
+pub type Bid = Int where 0 <= it <= opening_price
+
+// One line of the ledger. A crate that nobody took has no buyer, and a price of 0.
+pub data Sale { buyer: Buyer?, price: Bid, bids: List<Bid> }
+
+pub type Market { pub readonly auction: Auction, pub readonly ledger: List<Sale> }
+
+pub fn Market.new(take auction: Auction) -> Market { Market { auction, ledger: [] } }
+
+// The position of the crate that's on the block, which is also how many have been settled.
+pub fn Market.turn(self) -> Size { @ledger.size }
+
+pub fn Market.has_crates(self) -> Bool { @turn() < @auction.crates.size }
+
+pub fn Market.fish_on_block(self) -> Fish {
+  require @has_crates()
+
+  @auction.crates[@turn()]
+}
+
+pub fn Market.spent_by(self, buyer: Buyer) -> Int {
+  @ledger.sum(sale => if sale.buyer == buyer { sale.price } else { 0 })
+}
+
+pub fn Market.cook_coins(self) -> Int { @auction.purse - @spent_by(:cook) }
+
+pub fn Market.rival_coins(self, seat: Size) -> Int {
+  require seat < @auction.rivals.size
+
+  @auction.rivals[seat].purse - @spent_by(:rival(seat))
+}
+
+pub fn Market.needs(self, fish: Fish) -> Bool {
+  if not @auction.list.has(fish) { return false }
+  for at, sale in @ledger {
+    if sale.buyer == :cook and @auction.crates[at] == fish { return false }
+  }
+
+  true
+}
+
+pub fn Market.missing_fish(self) -> List<Fish> { @auction.list.filter(fish => @needs(fish)) }
+
+// Returns a fish that the cook still needs, and that has no crate left.
+pub fn Market.sold_out_fish(self) -> Fish? {
+  @auction.list.first_where(fish => @needs(fish) and not @auction.crates[@turn()..].has(fish))
+}
+
+pub fn Market.status(self) -> Status {
+  if not @auction.list.any(fish => @needs(fish)) { return :won }
+  if @sold_out_fish() is none { :playing } else { :lost }
+}
+
+// What a rival would pay for the crate on the block if they had the coins, or 0 for nothing.
+pub fn Market.wish(self, seat: Size) -> Int {
+  require @has_crates(), seat < @auction.rivals.size
+
+  @auction.rivals[seat].usual_price(@fish_on_block()) else 0
+}
+
+pub fn Market.bid(self, seat: Size) -> Bid {
+  require @has_crates(), seat < @auction.rivals.size
+
+  min(@wish(seat), min(@rival_coins(seat), opening_price))
+}
+
+// How the crate on the block sells if the cook passes. The price reaches the highest bid first, and
+// a tie goes to the earlier seat.
+pub fn Market.sale_if_passed(self) -> Sale {
+  require @has_crates()
+
+  var sale = Sale { buyer: none, price: 0, bids: [] }
+  for seat in 0..@auction.rivals.size {
+    bid = @bid(seat)
+    sale.bids.push(bid)
+    if bid > sale.price {
+      sale.buyer = :rival(seat)
+      sale.price = bid
+    }
+  }
+
+  sale
+}
+
+// The cook wins ties, so can wait until a rival reaches for the crate, or for the last coin.
+pub fn Market.cook_price(self) -> Bid {
+  require @has_crates()
+
+  max(@sale_if_passed().price, 1)
+}
+
+pub fn Market.can_afford(self) -> Bool {
+  require @has_crates()
+
+  @cook_price() <= @cook_coins()
+}
+
+// Settles the crate on the block. Returns false if the cook tries to buy it and can't pay.
+pub fn Market.settle(edit self, move: Move) -> Bool {
+  require @has_crates()
+
+  var sale = @sale_if_passed()
+  if move == :buy {
+    if not @can_afford() { return false }
+    sale.buyer = :cook
+    sale.price = @cook_price()
+  }
+
+  @ledger.push(sale)
+  true
+}

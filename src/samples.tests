@@ -1,0 +1,26 @@
+// Auctions and helpers that several modules' tests share.
+import ./auction { Auction, Coins, Fish, Price, Rival, Want }
+import ./market { Market, Move }
+
+pub fn rival(name: Str, purse: Coins, wants: [(Fish, Price)]) -> Rival {
+  Rival { name, purse, wants: wants.map(((fish, price)) => Want { fish, price }) }
+}
+
+// The only way to win is to let Marta have the first cod, which leaves her 3 coins for the rest.
+pub fn small_auction() -> Auction {
+  Auction {
+    crates: [:cod, :crab, :eel, :cod, :eel],
+    rivals: [
+      rival("Marta", 13, [(:cod, 10), (:crab, 9)]),
+      rival("Otto", 20, [(:cod, 6), (:crab, 4), (:eel, 8)]),
+    ],
+    purse: 10,
+    list: [:cod, :crab],
+  }
+}
+
+pub fn after(auction: Auction, moves: [Move]) -> Market {
+  var market = Market(auction)
+  for move in moves { expect market.settle(move) }
+  market
+}
