@@ -10,7 +10,16 @@ pub type Fish = bass | cod | crab | eel | hake | sole | squid | tuna
 // A fish that a rival is after, and the price at which they usually take it.
 pub data Want { fish: Fish, price: Price }
 
-pub data Rival { name: Text, purse: Coins, wants: List<Want> }
+// How a rival's prices move during the auction. A rival is denied a crate when they were ready to
+// take it at some price, and someone else got it.
+pub type Temper =
+  | steady           // never moves
+  | stubborn(Price)  // adds this for each crate denied since they last bought one
+  | rash(Price)      // once denied, goes for any fish at this price, until they buy a crate
+  | anxious(Price)   // adds this on the last crate of a fish
+  | jealous(Price)   // adds this for each crate that the cook has bought
+
+pub data Rival { name: Text, purse: Coins, wants: List<Want>, temper: Temper }
 
 pub data Auction {
   crates: List<Fish>,   // in the order of sale

@@ -59,11 +59,35 @@ pub fn Market.status(self) -> Status {
   if @sold_out_fish() is none { :playing } else { :lost }
 }
 
+// How many crates a rival has been denied since they last bought one.
+pub fn Market.denials(self, seat: Size) -> Size {
+  var count = 0
+  for sale in @ledger {
+    if sale.buyer == :rival(seat) { count = 0 } else if sale.bids[seat] > 0 { count += 1 }
+  }
+
+  count
+}
+
+pub fn Market.is_last_of_its_fish(self) -> Bool {
+  require @has_crates()
+
+  not @auction.crates[@turn() + 1..].has(@fish_on_block())
+}
+
 // What a rival would pay for the crate on the block if they had the coins, or 0 for nothing.
 pub fn Market.wish(self, seat: Size) -> Int {
   require @has_crates(), seat < @auction.rivals.size
 
-  @auction.rivals[seat].usual_price(@fish_on_block()) else 0
+  rival = @auction.rivals[seat]
+  if rival.temper is :rash(price) and @denials(seat) > 0 { return price }
+  usual = rival.usual_price(@fish_on_block()) else return 0
+  match rival.temper {
+    :steady | :rash(_) => usual
+    :stubborn(step) => usual + step * @denials(seat)
+    :anxious(extra) => if @is_last_of_its_fish() { usual + extra } else { usual }
+    :jealous(step) => usual + step * @ledger.count(sale => sale.buyer == :cook)
+  }
 }
 
 pub fn Market.bid(self, seat: Size) -> Bid {

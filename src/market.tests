@@ -1,3 +1,4 @@
+import ./auction { Temper }
 import ./samples { after, rival, small_auction }
 
 test "a crate that the cook passes goes to the highest bid, at that bid" {
@@ -46,4 +47,51 @@ test "the cook wins with a full list, and loses once a needed fish has sold out"
   expect after(small_auction(), [:pass, :buy, :pass, :buy]).status() == :won
   expect after(small_auction(), [:buy, :pass]).status() == :lost
   expect after(small_auction(), [:buy, :pass]).sold_out_fish() == :crab
+}
+
+// The bids of a lone rival who usually pays 5 for cod, and wants nothing else.
+fn bids_of(temper: Temper, crates: [Fish], moves: [Move], purse: Int = 99) -> List<Int> {
+  rivals = [rival("Lone", purse, [(:cod, 5)], temper)]
+  market = after(Auction { crates, rivals, purse: 99, list: [:tuna] }, moves)
+  market.ledger.map(sale => Int(sale.bids[0]))
+}
+
+test "a steady rival never moves" {
+  expect bids_of(:steady, [:cod, :eel, :cod, :cod], [:buy, :buy, :pass, :pass]) == [5, 0, 5, 5]
+}
+
+test "a stubborn rival climbs with each denial, and calms down after buying" {
+  expect bids_of(:stubborn(3), [:cod; 4], [:buy, :buy, :pass, :pass]) == [5, 8, 11, 5]
+}
+
+test "a crate that a rival didn't want is no denial, and doesn't calm them either" {
+  expect bids_of(:stubborn(3), [:eel, :cod, :eel, :cod], [:buy; 4]) == [0, 5, 0, 8]
+}
+
+test "a rival can be denied by another rival" {
+  rivals = [rival("A", 9, [(:cod, 9)]), rival("B", 20, [(:cod, 5)], :stubborn(2))]
+  market = after(Auction { ..small_auction(), crates: [:cod, :cod], rivals }, [:pass, :pass])
+  expect market.ledger[1] == Sale { buyer: :rival(1), price: 7, bids: [0, 7] }
+}
+
+test "a rash rival chases any fish from a denial until they buy one" {
+  expect bids_of(
+    :rash(12),
+    [:eel, :cod, :eel, :crab, :eel, :cod],
+    [:buy, :buy, :buy, :pass, :pass, :pass],
+  ) == [0, 5, 12, 12, 0, 5]
+}
+
+test "an anxious rival pays more for the last crate of a fish they want" {
+  expect bids_of(:anxious(4), [:cod, :eel, :cod, :crab], [:pass; 4]) == [5, 0, 9, 0]
+}
+
+test "a jealous rival climbs with every crate that the cook has, and never calms down" {
+  expect bids_of(:jealous(2), [:cod, :eel, :cod, :cod, :cod], [:pass, :buy, :buy, :pass, :pass])
+    == [5, 0, 7, 9, 9]
+}
+
+test "no temper takes a bid above the purse or the opening price" {
+  expect bids_of(:stubborn(20), [:cod; 3], [:buy; 3]) == [5, 25, 25]
+  expect bids_of(:stubborn(20), [:cod; 3], [:buy, :pass, :pass], purse: 11) == [5, 11, 0]
 }

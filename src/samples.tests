@@ -1,9 +1,9 @@
 // Auctions and helpers that several modules' tests share.
-import ./auction { Auction, Coins, Fish, Price, Rival, Want }
+import ./auction { Auction, Coins, Fish, Price, Rival, Temper, Want }
 import ./market { Market, Move }
 
-pub fn rival(name: Str, purse: Coins, wants: [(Fish, Price)]) -> Rival {
-  Rival { name, purse, wants: wants.map(((fish, price)) => Want { fish, price }) }
+pub fn rival(name: Str, purse: Coins, wants: [(Fish, Price)], temper: Temper = :steady) -> Rival {
+  Rival { name, purse, wants: wants.map(((fish, price)) => Want { fish, price }), temper }
 }
 
 // The only way to win is to let Marta have the first cod, which leaves her 3 coins for the rest.
