@@ -141,3 +141,18 @@ pub fn Market.settle(edit self, move: Move) -> Bool {
   @ledger.push(sale)
   true
 }
+
+// The market after a move, or none if the cook can't pay for it.
+pub fn Market.after(self, move: Move) -> Market? {
+  require @has_crates()
+
+  var next = self
+  if next.settle(move) { next } else { none }
+}
+
+// Takes back sales until the crate at this position is on the block again.
+pub fn Market.rewind(edit self, turn: Size) {
+  require turn <= @turn()
+
+  @ledger.truncate(turn)
+}

@@ -95,3 +95,16 @@ test "no temper takes a bid above the purse or the opening price" {
   expect bids_of(:stubborn(20), [:cod; 3], [:buy; 3]) == [5, 25, 25]
   expect bids_of(:stubborn(20), [:cod; 3], [:buy, :pass, :pass], purse: 11) == [5, 11, 0]
 }
+
+test "rewinding restores purses and tempers, so that the same moves sell the same way" {
+  rivals = [rival("A", 30, [(:cod, 3), (:crab, 2)], :stubborn(2))]
+  auction = Auction { ..small_auction(), rivals }
+  moves: List<Move> = [:buy, :pass, :buy, :pass, :pass]
+  turn = each(0..=5)
+  var market = after(auction, moves)
+  market.rewind(turn)
+  expect market == after(auction, moves[..turn])
+
+  for move in moves[turn..] { expect market.settle(move) }
+  expect market == after(auction, moves)
+}
