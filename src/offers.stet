@@ -1,0 +1,55 @@
+// Decides which auctions are fit to offer. Play starts from an Offer, which only `check` can make.
+import ./auction { Auction, Rival, opening_price }
+import ./market { Market, Move }
+import ./plans
+
+// The moment that a plan turns on. The cook let a rival have a crate that they needed and could pay
+// for, and later bought one that the same rival had too few coins left to contest.
+pub data Overspend {
+  seat: Size,
+  lure: Size,     // the position of the crate that the rival got
+  bargain: Size,  // the position of the crate that the cook got
+  wish: Int,      // what the rival would have paid for it
+}
+
+pub type Offer {
+  pub readonly auction: Auction,
+  pub readonly solution: List<Move>,
+  pub readonly overspend: Overspend,
+}
+
+pub type Flaw = unaffordable | grabbing_wins | several_plans | no_overspend
+
+pub fn check(take auction: Auction) -> Offer {
+  start = Market(auction)
+  if plans.shortcut_wins(start, :grab) { fail Flaw.grabbing_wins }
+  solution = plans.find_plan(start) else fail Flaw.unaffordable
+  overspend = find_overspend(start, solution) else fail Flaw.no_overspend
+  if not plans.is_only_plan(start, solution) { fail Flaw.several_plans }
+  if plans.find_plan(Market(with_deep_purses(auction))) is not none { fail Flaw.no_overspend }
+  Offer { auction, solution, overspend }
+}
+
+// The same auction with rivals too rich to overspend.
+fn with_deep_purses(auction: Auction) -> Auction {
+  Auction { ..auction, rivals: auction.rivals.map(rival => Rival { ..rival, purse: 999 }) }
+}
+
+fn find_overspend(start: Market, plan: [Move]) -> Overspend? {
+  var market = start, lures = Map<Size, Size>()  // By seat, the latest crate given up to a rival.
+  for turn, move in plan {
+    if market.needs(market.fish_on_block()) and market.can_afford() {
+      match move {
+        :pass => if market.sale_if_passed().buyer is some(:rival(seat)) { lures[seat] = turn }
+        :buy => for seat, lure in lures {
+          wish = min(market.wish(seat), opening_price)
+          if wish > market.cook_price() { return Overspend { seat, lure, bargain: turn, wish } }
+        }
+      }
+    }
+
+    market = try market.after(move)
+  }
+
+  none
+}
