@@ -146,7 +146,7 @@ pub fn Market.settle(edit self, move: Move) -> Bool {
 pub fn Market.after(self, move: Move) -> Market? {
   require @has_crates()
 
-  var next = self
+  var next = copy self
   if next.settle(move) { next } else { none }
 }
 

@@ -1,0 +1,123 @@
+// Makes the numbered auctions. A number always gives the same auction, and later ones are larger.
+import random
+import ./auction { Auction, Fish, Rival, Temper, Want }
+import ./market { Market, Move }
+import ./offers { Offer }
+import ./plans
+
+pub type Number = Int where it >= 1
+
+// `tempers` is how many of the rivals aren't steady. With `feint`, the solution has to buy a crate
+// that the cook doesn't need, just to deny it to a rival.
+pub table Level | title: Str | crates: Size | fish: Size | list: Size | rivals: Size | tempers: Size
+    | feint: Bool {
+  apprentice | "Apprentice" | 5  | 3 | 2 | 2 | 0 | false
+  line_cook  | "Line cook"  | 6  | 3 | 2 | 2 | 1 | false
+  sous_chef  | "Sous chef"  | 8  | 4 | 3 | 3 | 2 | false
+  head_chef  | "Head chef"  | 10 | 5 | 3 | 4 | 4 | false
+  old_salt   | "Old salt"   | 9  | 4 | 2 | 3 | 3 | true
+}
+
+pub table level_of(number: Number) -> Level {
+  1..=2   => :apprentice
+  3..=5   => :line_cook
+  6..=9   => :sous_chef
+  10..=14 => :head_chef
+  else    => :old_salt
+}
+
+const names: List<Text> = ["Marta", "Otto", "Ines", "Bram", "Yuki", "Dara", "Pavel", "Nell", "Kofi"]
+
+pub fn offer(number: Number) -> Offer {
+  var rng = random.new(number)
+  loop {
+    if attempt(edit rng, level_of(number)) is some(found) { return found }
+  }
+}
+
+fn attempt(edit rng: random.Rng, level: Level) -> Offer? {
+  var auction = draw_auction(edit rng, level)
+  auction.purse = try least_purse(auction)
+  auction.purse += rng.below(3)  // Spare coins, so that the purse doesn't give away the exact bill.
+  found = offers.check(auction) catch _flaw { return none }
+  if is_interesting(found, level) { found } else { none }
+}
+
+fn draw_auction(edit rng: random.Rng, level: Level) -> Auction {
+  fish = rng.sample(Fish.all, level.fish)
+  list = copy fish[..level.list]
+
+  // Every fish comes up, and a needed one at least twice, so that there's always a choice.
+  var crates = fish + list
+  while crates.size < level.crates { crates.push(fish[rng.below(fish.size)]) }
+  rng.shuffle(edit crates)
+
+  var tempers = rng.sample(draw_tempers(edit rng), level.tempers)
+  tempers.grow_to(level.rivals, :steady)
+  rng.shuffle(edit tempers)
+
+  var rivals = List<Rival>()
+  for seat, name in rng.sample(names, level.rivals) {
+    var wants = List<Want>()
+    for wanted in rng.sample(fish, rng.between(2, min(3, fish.size))) {
+      wants.push(Want { fish: wanted, price: rng.between(4, 15) })
+    }
+
+    rivals.push(Rival { name, purse: rng.between(12, 28), wants, temper: tempers[seat] })
+  }
+
+  // This purse is more than a puzzle should ever need, and `attempt` cuts it down.
+  Auction { crates, rivals, purse: 12 * level.list, list: list.sorted_by(each => Int(each)) }
+}
+
+fn draw_tempers(edit rng: random.Rng) -> List<Temper> {
+  [
+    :stubborn(rng.between(2, 4)),
+    :rash(rng.between(13, 18)),
+    :anxious(rng.between(4, 8)),
+    :jealous(rng.between(2, 4)),
+  ]
+}
+
+// The smallest purse that can fill the list, or none if even the auction's own can't.
+fn least_purse(take auction: Auction) -> Int? {
+  var least: Int? = none
+  loop {
+    start = Market(copy auction)
+    plan = plans.find_plan(start) else return least
+    bill = plans.follow(start, plan).spent_by(:cook)
+    least = bill
+    auction.purse = bill - 1
+  }
+}
+
+// Turns down auctions that are fair but dull.
+fn is_interesting(found: Offer, level: Level) -> Bool {
+  auction = found.auction
+  has_feint = found.solution.count(move => move == :buy) > auction.list.size
+  if level.feint and not has_feint { return false }
+
+  sales = plans.follow(Market(auction), found.solution).ledger
+  lasts_to_the_end = sales.size >= auction.crates.size - 1
+  has_no_giveaway = sales.all(sale => sale.buyer != :cook or sale.price > 1)
+  has_no_bystander = every seat in 0..auction.rivals.size {
+    sales.any(sale => sale.bids[seat] == sale.price > 0)
+  }
+
+  lasts_to_the_end
+    and has_no_giveaway
+    and has_no_bystander
+    and not plans.shortcut_wins(Market(auction), :wait)
+    and tempers_matter(found)
+}
+
+// A player who ignores the tempers mustn't arrive at the solution.
+fn tempers_matter(found: Offer) -> Bool {
+  auction = found.auction
+  calm = Auction {
+    ..auction,
+    rivals: auction.rivals.map(rival => Rival { ..rival, temper: :steady }),
+  }
+
+  calm == auction or not plans.wins(Market(calm), found.solution)
+}

@@ -1,0 +1,30 @@
+test "a number always gives the same auction, and the next number another" {
+  expect offer(3).auction == offer(3).auction
+  expect offer(3).auction != offer(4).auction
+}
+
+test "each level has its size and its tempers" {
+  (number, crates, rivals, tempers) =
+    each((2, 5, 2, 0), (3, 6, 2, 1), (9, 8, 3, 2), (10, 10, 4, 4), (16, 9, 3, 3))
+  auction = offer(number).auction
+  expect (auction.crates.size, auction.rivals.size) == (crates, rivals)
+  expect auction.rivals.count(rival => rival.temper != :steady) == tempers
+}
+
+test "the cook has a choice of crates for each fish, and waiting for the last ones fails" {
+  auction = offer(each(1..=14)).auction
+  for fish in auction.list { expect auction.crates.count(crate => crate == fish) >= 2 }
+  expect not plans.shortcut_wins(Market(auction), :wait)
+}
+
+test "an old salt has to buy a crate just to deny it to a rival" {
+  found = offer(16)
+  expect found.solution.count(move => move == :buy) > found.auction.list.size
+}
+
+test "the least purse is the bill of the cheapest plan" {
+  auction = Auction { ..offer(1).auction, purse: 99 }
+  least = least_purse(auction) else panic("auction 1 can be won")
+  expect plans.find_plan(Market(Auction { ..auction, purse: least })) is not none
+  expect least_purse(Auction { ..auction, purse: least - 1 }) is none
+}
