@@ -1,0 +1,151 @@
+// Everything that the player reads about an auction. Each function returns whole lines, without
+// the last newline, and crates are numbered from 1.
+import unicode
+import ./auction { Fish, Rival, Temper, opening_price }
+import ./market { Buyer, Market }
+
+pub fn coins(amount: Int) -> Text { amount.with_noun("coin", "coins") }
+
+// As in "cod, eel and crab".
+fn listed(words: [Text]) -> Text {
+  if words.size < 2 { return words.join("") }
+  "{words[..words.size - 1].join(", ")} and {words[words.size - 1]}"
+}
+
+fn fish_names(fish: [Fish]) -> Text { listed(fish.map(each => "{each}")) }
+
+fn indented_table(rows: [List<Text>], alignments: [unicode.Align]) -> Text {
+  unicode.format_table(rows, alignments).lines().map(line => "  {line}").join("\n")
+}
+
+// Everything there is to know about the auction: the list, the crates, and each rival's habits.
+pub fn board(market: Market) -> Text {
+  auction = market.auction
+  var rows: List<List<Text>> = [["Crate", "Fish"] + auction.rivals.map(rival => rival.name)]
+  for at, fish in auction.crates {
+    label = if auction.list.has(fish) { "{fish} *" } else { "{fish}" }
+    rows.push(["{at + 1}", label] + auction.rivals.map(rival => price_cell(rival, fish)))
+  }
+
+  alignments: List<unicode.Align> =
+    [:right, :left] + List.filled(auction.rivals.size, unicode.Align.right)
+  [
+    "You start with {coins(auction.purse)}. Your list (*): {fish_names(auction.list)}.",
+    "",
+    "The crates in order, and the price at which each rival usually takes one:",
+    indented_table(rows, alignments),
+    "",
+    "What the rivals start with, and their tempers:",
+    indented_table(
+      auction.rivals.map(rival => [rival.name, coins(rival.purse), habit(rival.temper)]),
+      [:left, :right],
+    ),
+  ].join("\n")
+}
+
+fn price_cell(rival: Rival, fish: Fish) -> Text {
+  if rival.usual_price(fish) is some(price) { "{price}" } else { "-" }
+}
+
+fn habit(temper: Temper) -> Text {
+  match temper {
+    :steady => "steady: keeps to the usual prices"
+    :stubborn(step) => "stubborn: +{step} for each crate denied, until they buy one"
+    :rash(price) => "rash: once denied, bids {price} on ANY fish until they buy one"
+    :anxious(extra) => "anxious: +{extra} on the last crate of a fish"
+    :jealous(step) => "jealous: +{step} for each crate that you have bought"
+  }
+}
+
+// The crate on the block: where each rival stands, how far the price falls, and the cook's choice.
+pub fn block(market: Market) -> Text {
+  require market.has_crates()
+
+  fish = market.fish_on_block()
+  note = if not market.needs(fish) {
+    ""
+  } else if market.is_last_of_its_fish() {
+    ", on your list, and the last one"
+  } else {
+    ", on your list"
+  }
+
+  var rows = List<List<Text>>()
+  for seat, rival in market.auction.rivals {
+    rows.push([rival.name, coins(market.rival_coins(seat)), stance(market, seat)])
+  }
+
+  price = market.cook_price()
+  var fall = ""
+  for called in reverse price..=opening_price { fall.add(" {called}") }
+
+  taker = if market.sale_if_passed().buyer is some(buyer) {
+    "{buyer_name(market, buyer)} reaches for it."
+  } else {
+    "Nobody stirs."
+  }
+
+  choice = if market.can_afford() {
+    "Buy at {price}, or pass?"
+  } else {
+    "You can't pay {price}: pass, or rewind."
+  }
+
+  [
+    "Crate {market.turn() + 1} of {market.auction.crates.size}: {fish}{note}",
+    indented_table(rows, [:left, :right]),
+    " {fall}!",
+    "{taker} You have {coins(market.cook_coins())}, and need {fish_names(market.missing_fish())}.",
+    choice,
+  ].join("\n")
+}
+
+// A rival's bid, and why it isn't their usual price.
+fn stance(market: Market, seat: Size) -> Text {
+  require market.has_crates(), seat < market.auction.rivals.size
+
+  rival = market.auction.rivals[seat]
+  wish = market.wish(seat)
+  bid = market.bid(seat)
+  if wish == 0 { return "doesn't want it" }
+  if bid == 0 { return "wants it, but is broke" }
+
+  is_moved = rival.usual_price(market.fish_on_block()) != wish
+  mood = if is_moved { " ({temper_name(rival.temper)})" } else { "" }
+  if bid == wish {
+    "bids {bid}{mood}"
+  } else if bid == opening_price {
+    "bids {bid}, the opening price{mood}"
+  } else {
+    "bids {bid}, all they have, but would pay {wish}{mood}"
+  }
+}
+
+table temper_name(temper: Temper) -> Str {
+  :steady      => "steady"
+  :stubborn(_) => "stubborn"
+  :rash(_)     => "rash"
+  :anxious(_)  => "anxious"
+  :jealous(_)  => "jealous"
+}
+
+fn buyer_name(market: Market, buyer: Buyer) -> Text {
+  match buyer {
+    :cook => "You"
+    :rival(seat) => market.auction.rivals[seat].name
+  }
+}
+
+// Announces the sale that has just been settled.
+pub fn last_sale(market: Market) -> Text {
+  require market.turn() > 0
+
+  at = market.turn() - 1
+  sale = market.ledger[at]
+  crate = "crate {at + 1} ({market.auction.crates[at]})"
+  match sale.buyer {
+    none => "Nobody takes {crate}. The gulls get it."
+    some(:cook) => "You take {crate} at {sale.price}, and have {coins(market.cook_coins())} left."
+    some(:rival(seat)) => "{market.auction.rivals[seat].name} takes {crate} at {sale.price}, and has {coins(market.rival_coins(seat))} left."
+  }
+}

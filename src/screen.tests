@@ -1,0 +1,65 @@
+import ./auction { Auction }
+import ./samples { after, rival, small_auction }
+
+test "the board shows every crate, price, purse and temper" {
+  expect board(Market(small_auction())) == """
+    You start with 10 coins. Your list (*): cod and crab.
+
+    The crates in order, and the price at which each rival usually takes one:
+      Crate  Fish    Marta  Otto
+          1  cod *      10     6
+          2  crab *      9     4
+          3  eel         -     8
+          4  cod *      10     6
+          5  eel         -     8
+
+    What the rivals start with, and their tempers:
+      Marta  13 coins  steady: keeps to the usual prices
+      Otto   20 coins  steady: keeps to the usual prices
+    """
+}
+
+test "the block shows the bids, and the price falling to the highest" {
+  expect block(after(small_auction(), [:pass])) == """
+    Crate 2 of 5: crab, on your list, and the last one
+      Marta   3 coins  bids 3, all they have, but would pay 9
+      Otto   20 coins  bids 4
+      25 24 23 22 21 20 19 18 17 16 15 14 13 12 11 10 9 8 7 6 5 4!
+    Otto reaches for it. You have 10 coins, and need cod and crab.
+    Buy at 4, or pass?
+    """
+}
+
+test "the block says why a bid has moved, and when the cook can't pay" {
+  rivals = [
+    rival("A", 30, [(:cod, 2)], :rash(14)),
+    rival("B", 40, [(:cod, 2), (:crab, 9)], :stubborn(20)),
+    rival("C", 0, [(:crab, 9)]),
+    rival("D", 1, [(:eel, 9)]),
+  ]
+
+  expect block(after(Auction { ..small_auction(), rivals }, [:buy])) == """
+    Crate 2 of 5: crab, on your list, and the last one
+      A  30 coins  bids 14 (rash)
+      B  40 coins  bids 25, the opening price (stubborn)
+      C   0 coins  wants it, but is broke
+      D    1 coin  doesn't want it
+      25!
+    B reaches for it. You have 8 coins, and need crab.
+    You can't pay 25: pass, or rewind.
+    """
+}
+
+test "each kind of sale is announced" {
+  expect last_sale(after(small_auction(), [:pass]))
+    == "Marta takes crate 1 (cod) at 10, and has 3 coins left."
+  expect last_sale(after(small_auction(), [:pass, :buy]))
+    == "You take crate 2 (crab) at 4, and have 6 coins left."
+
+  quiet = Auction { ..small_auction(), rivals: [rival("A", 9, [(:eel, 3)])] }
+  expect block(Market(quiet)).contains("3 2 1!\nNobody stirs.")
+  expect last_sale(after(quiet, [:pass])) == "Nobody takes crate 1 (cod). The gulls get it."
+}
+
+expect fish_names([:cod]) == "cod"
+expect fish_names([:cod, :eel, :tuna]) == "cod, eel and tuna"
