@@ -1,0 +1,56 @@
+// Turns a line of input into a command.
+import ./generator { Number }
+import ./market { Move }
+
+pub type Command = moves(List<Move>) | look | board | next | auction(Number) | help | quit
+
+pub table Mistake | message: Str {
+  unknown         | "I don't know that command. Type help for the list."
+  named_price     | "The price stops by itself at the last safe moment, so just type buy."
+  bad_auction     | "Type auction and a number from 1 up, as in: auction 7"
+}
+
+pub fn parse(line: [u8]) -> Command {
+  text = line.lower_ascii().utf8_lossy()
+  words = text.words().list()
+  match words {
+    [] => :look
+    ["board"] => :board
+    ["next"] => :next
+    ["auction", digits] => :auction(
+      Number.of(digits.to_int() else fail Mistake.bad_auction) else fail Mistake.bad_auction
+    )
+    ["auction", ..] => fail Mistake.bad_auction
+    ["help" | "rules" | "?"] => :help
+    ["quit" | "exit" | "q"] => :quit
+    ["buy" | "b", price] if price.to_int() is not none => fail Mistake.named_price
+    else => :moves(words.map(word => parse_move(word)))
+  }
+}
+
+fn parse_move(word: Str) -> Move {
+  match word {
+    "buy" | "b" => :buy
+    "pass" | "p" => :pass
+    else => fail Mistake.unknown
+  }
+}
+
+expect parse("  Buy\t") == :moves([:buy])
+expect parse("p b pass") == :moves([:pass, :buy, :pass])
+expect parse(" ") == :look
+expect parse("auction 7") == :auction(7)
+expect parse("pass bye") fails :unknown
+expect parse([0xff, 0]) fails :unknown
+expect parse("buy 12") fails :named_price
+
+expect parse(
+  each(
+    "auction",
+    "auction 0",
+    "auction -1",
+    "auction x",
+    "auction 1 2",
+    "auction 9223372036854775808",
+  )
+) fails :bad_auction

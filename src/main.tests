@@ -1,0 +1,74 @@
+// These tests run the real main on a simulated machine.
+import server/scenarios { CommandResult, becomes_true, run_command, start_command }
+
+fn with_game(scene: fn()) { scenarios.run(main, autostart: false, scene) }
+
+// What the game prints in answer to the input, after its opening screen.
+fn answers(input: Str, arguments: Str = "") -> Text {
+  opening = run_command(arguments).stdout
+  run = run_command(arguments, input: input)
+  expect (run.exit_code, run.stderr) == (0, "")
+  run.stdout.strip_prefix(opening) else panic("every game begins with the opening screen")
+}
+
+test "auction 1 is won by letting Marta have the first cod" with scenarios {
+  with_game(() => {
+    expect answers("pass buy p p b\n") == """
+      Marta takes crate 1 (cod) at 15, and has 9 coins left.
+      You take crate 2 (eel) at 11, and have 5 coins left.
+      Nell takes crate 3 (crab) at 13, and has 6 coins left.
+      Marta takes crate 4 (eel) at 9, and has 0 coins left.
+      You take crate 5 (cod) at 5, and have 0 coins left.
+
+      Your list is complete, with 0 coins to spare. Dinner is served!
+      Type next for another auction.
+
+      """
+  })
+}
+
+test "grabbing loses, and a move that can't be made drops the rest of its line" with scenarios {
+  with_game(() => {
+    expect answers("b b p\n")
+      .contains("You can't pay for crate 2, so it's still on the block.\n\nCrate 2 of 5")
+    expect answers("b p p p b\n")
+      .contains("nothing more to decide.\n\nThe last eel has gone, and you needed it.")
+  })
+}
+
+test "a line with a mistake in it makes no move" with scenarios {
+  with_game(() => {
+    expect answers("p x\n\n")
+      .starts_with("I don't know that command. Type help for the list.\nCrate 1 of 5")
+  })
+}
+
+test "the player can move between auctions, and leave" with scenarios {
+  with_game(() => {
+    expect answers("p\nnext\n").contains("=== Auction 2: Apprentice ===")
+    expect run_command("6").stdout.ends_with(answers("auction 6\n"))
+    expect answers("next\n", "9223372036854775807") == "This is the very last auction.\n"
+    expect answers("help\n").contains("pass, p")
+    expect answers("quit\npass\n") == ""
+  })
+}
+
+test "each line is answered before the next is read" with scenarios {
+  with_game(() => {
+    process = start_command("")
+    expect becomes_true(1s, () => process.stdout().ends_with("Buy at 15, or pass?\n"))
+    process.type_text("pass\r\n")
+    expect becomes_true(1s, () => process.stdout().ends_with("Buy at 11, or pass?\n"))
+    process.close_input()
+    expect process.wait_for_exit(1s) == 0
+  })
+}
+
+test "an auction's number starts at 1" with scenarios {
+  with_game(() => {
+    expect run_command("0") == CommandResult {
+      exit_code: 2,
+      stderr: "pricefall: AUCTION must be at least 1 (see --help)\n",
+    }
+  })
+}

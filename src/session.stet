@@ -1,0 +1,94 @@
+// One sitting at the game. It takes commands and returns what to print, and uses no ports.
+import ./commands { Command }
+import ./generator { Number }
+import ./market { Market, Move }
+import ./offers { Offer }
+import ./screen
+
+pub const welcome = """
+  LET THE PRICE FALL
+
+  You're a cook with a list, and too few coins to outbid everyone. Each crate's
+  price falls until someone takes it. A rival takes it at their price, or at all
+  the coins they have left if that's less. You can step in first at that same
+  price (buy), or let them spend (pass). Type help for the rules and commands.
+  """
+
+const help = """
+  Get one crate of each fish on your list. Every auction can be won.
+  - A crate opens at 25, and falls a coin at a time. At 1 it's yours if you want
+    it, and otherwise it goes unsold.
+  - A rival's bid is their usual price, moved by their temper. It's never more
+    than the coins they have left, or than 25. They never tire of a fish.
+  - The highest bid takes the crate, unless you buy it at that price. Between
+    rivals, a tie goes to the one who is listed first.
+  - A rival is denied when they bid on a crate, and you or another rival get it.
+  - You may buy a fish that you don't need, just to deny it to a rival.
+
+  buy, b       take the crate on the block
+  pass, p      let it go; a line such as "p b p" makes several moves
+  board        show the crates, and the rivals' habits
+  next         go on to the next auction
+  auction N    go to auction N
+  quit         leave
+  An empty line shows the crate on the block again.
+  """
+
+pub type Session { number: Number, offer: Offer, market: Market }
+
+pub fn Session.new(number: Number) -> Session {
+  offer = generator.offer(number)
+  Session { number, market: Market(offer.auction), offer }
+}
+
+pub fn Session.overview(self) -> Text {
+  title = "=== Auction {@number}: {generator.level_of(@number).title} ==="
+  "{title}\n{screen.board(@market)}\n\n{@prompt()}"
+}
+
+// Returns the answer to a command, or none if the player is leaving.
+pub fn Session.respond(edit self, command: Command) -> Text? {
+  match command {
+    :moves(moves) => @play(moves)
+    :look => @prompt()
+    :board => @overview()
+    :next => @open(@number.checked_add(1) else return "This is the very last auction.")
+    :auction(number) => @open(number)
+    :help => help
+    :quit => none
+  }
+}
+
+fn Session.open(edit self, number: Number) -> Text {
+  self = Session(number)
+  @overview()
+}
+
+// Stops at a move that can't be made, since the rest were planned to follow it.
+fn Session.play(edit self, moves: [Move]) -> Text {
+  var report = ""
+  for move in moves {
+    if @market.status() != :playing {
+      report.add("There's nothing more to decide.\n")
+      break
+    }
+
+    if not @market.settle(move) {
+      report.add("You can't pay for crate {@market.turn() + 1}, so it's still on the block.\n")
+      break
+    }
+
+    report.add("{screen.last_sale(@market)}\n")
+  }
+
+  "{report}\n{@prompt()}"
+}
+
+fn Session.prompt(self) -> Text {
+  if @market.sold_out_fish() is some(fish) { return "The last {fish} has gone, and you needed it." }
+  if @market.status() == :playing { return screen.block(@market) }
+  """
+    Your list is complete, with {screen.coins(@market.cook_coins())} to spare. Dinner is served!
+    Type next for another auction.
+    """
+}
