@@ -2,11 +2,22 @@
 import ./generator { Number }
 import ./market { Move }
 
-pub type Command = moves(List<Move>) | look | board | next | auction(Number) | help | quit
+pub type Command =
+  | moves(List<Move>)
+  | undo
+  | rewind(crate: Int)  // numbered from 1, as the player sees it
+  | look                // at the crate on the block
+  | board
+  | ledger
+  | next
+  | auction(Number)
+  | help
+  | quit
 
 pub table Mistake | message: Str {
   unknown         | "I don't know that command. Type help for the list."
   named_price     | "The price stops by itself at the last safe moment, so just type buy."
+  bad_rewind      | "Type rewind to start over, or add a crate's number, as in: rewind 3"
   bad_auction     | "Type auction and a number from 1 up, as in: auction 7"
 }
 
@@ -16,6 +27,11 @@ pub fn parse(line: [u8]) -> Command {
   match words {
     [] => :look
     ["board"] => :board
+    ["ledger"] => :ledger
+    ["undo" | "u"] => :undo
+    ["rewind" | "r" | "restart"] => :rewind(1)
+    ["rewind" | "r", digits] => :rewind(digits.to_int() else fail Mistake.bad_rewind)
+    ["rewind" | "r", ..] => fail Mistake.bad_rewind
     ["next"] => :next
     ["auction", digits] => :auction(
       Number.of(digits.to_int() else fail Mistake.bad_auction) else fail Mistake.bad_auction
@@ -40,6 +56,9 @@ expect parse("  Buy\t") == :moves([:buy])
 expect parse("p b pass") == :moves([:pass, :buy, :pass])
 expect parse(" ") == :look
 expect parse("auction 7") == :auction(7)
+expect parse("r") == :rewind(1)
+expect parse("rewind 3") == :rewind(3)
+expect parse(each("rewind x", "rewind 1 2")) fails :bad_rewind
 expect parse("pass bye") fails :unknown
 expect parse([0xff, 0]) fails :unknown
 expect parse("buy 12") fails :named_price

@@ -43,6 +43,32 @@ test "a line with a mistake in it makes no move" with scenarios {
   })
 }
 
+test "a lost auction can be rewound and won" with scenarios {
+  with_game(() => {
+    expect answers("b p p p\nrewind\np b p p b\n").ends_with(answers("p b p p b\n"))
+
+    direct = answers("p b p p b\nledger\n")
+    from_crate_2 = direct.cut('\n').1 else panic("the first line is the sale of crate 1")
+    expect answers("p p p p\nrewind 2\nb p p b\nledger\n").ends_with(from_crate_2)
+  })
+}
+
+test "undo takes back one sale, even the one that won" with scenarios {
+  with_game(() => {
+    block = answers("p b p p\n").cut_text("\n\n").1 else panic("a prompt follows the sales")
+    expect answers("p b p p b\nundo\n").ends_with("Back to crate 5.\n\n{block}")
+  })
+}
+
+test "only a crate that has gone can be rewound to" with scenarios {
+  with_game(() => {
+    expect answers("undo\nrewind\n") == "You're already at the first crate.\n".repeat(2)
+    for crate in ["0", "3", "-9223372036854775808"] {
+      expect answers("p p\nrewind {crate}\n").ends_with("has gone, up to crate 2.\n")
+    }
+  })
+}
+
 test "the player can move between auctions, and leave" with scenarios {
   with_game(() => {
     expect answers("p\nnext\n").contains("=== Auction 2: Apprentice ===")

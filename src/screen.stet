@@ -14,7 +14,15 @@ fn listed(words: [Text]) -> Text {
 
 fn fish_names(fish: [Fish]) -> Text { listed(fish.map(each => "{each}")) }
 
-fn indented_table(rows: [List<Text>], alignments: [unicode.Align]) -> Text {
+// The columns that aren't listed as words hold numbers, and are aligned to the right.
+fn indented_table(rows: [List<Text>], word_columns: [Int]) -> Text {
+  width = rows.map(row => row.size).max() else return ""
+  alignments = List.filled_by(width, column => if word_columns.has(column) {
+    unicode.Align.left
+  } else {
+    unicode.Align.right
+  })
+
   unicode.format_table(rows, alignments).lines().map(line => "  {line}").join("\n")
 }
 
@@ -27,18 +35,16 @@ pub fn board(market: Market) -> Text {
     rows.push(["{at + 1}", label] + auction.rivals.map(rival => price_cell(rival, fish)))
   }
 
-  alignments: List<unicode.Align> =
-    [:right, :left] + List.filled(auction.rivals.size, unicode.Align.right)
   [
     "You start with {coins(auction.purse)}. Your list (*): {fish_names(auction.list)}.",
     "",
     "The crates in order, and the price at which each rival usually takes one:",
-    indented_table(rows, alignments),
+    indented_table(rows, [1]),
     "",
     "What the rivals start with, and their tempers:",
     indented_table(
       auction.rivals.map(rival => [rival.name, coins(rival.purse), habit(rival.temper)]),
-      [:left, :right],
+      [0, 2],
     ),
   ].join("\n")
 }
@@ -93,7 +99,7 @@ pub fn block(market: Market) -> Text {
 
   [
     "Crate {market.turn() + 1} of {market.auction.crates.size}: {fish}{note}",
-    indented_table(rows, [:left, :right]),
+    indented_table(rows, [0, 2]),
     " {fall}!",
     "{taker} You have {coins(market.cook_coins())}, and need {fish_names(market.missing_fish())}.",
     choice,
@@ -134,6 +140,35 @@ fn buyer_name(market: Market, buyer: Buyer) -> Text {
     :cook => "You"
     :rival(seat) => market.auction.rivals[seat].name
   }
+}
+
+// Every sale so far, with each buyer's coins after it.
+pub fn ledger(market: Market) -> Text {
+  auction = market.auction
+  var rows: List<List<Text>> = [
+    ["Crate", "Fish", "Buyer", "Price", "You"] + auction.rivals.map(rival => rival.name),
+    ["", "", "", ""] + purses(Market(auction)),
+  ]
+
+  for at, sale in market.ledger {
+    var earlier = copy market
+    earlier.rewind(at + 1)
+    (name, price) = if sale.buyer is some(buyer) {
+      (buyer_name(market, buyer), "{sale.price}")
+    } else {
+      ("nobody", "-")
+    }
+
+    rows.push(["{at + 1}", "{auction.crates[at]}", name, price] + purses(earlier))
+  }
+
+  "The ledger, with everyone's coins after each sale:\n{indented_table(rows, [1, 2])}"
+}
+
+fn purses(market: Market) -> List<Text> {
+  var cells: List<Text> = ["{market.cook_coins()}"]
+  for seat in 0..market.auction.rivals.size { cells.push("{market.rival_coins(seat)}") }
+  cells
 }
 
 // Announces the sale that has just been settled.

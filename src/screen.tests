@@ -61,5 +61,17 @@ test "each kind of sale is announced" {
   expect last_sale(after(quiet, [:pass])) == "Nobody takes crate 1 (cod). The gulls get it."
 }
 
+test "the ledger shows each sale, and the coins that it left" {
+  rivals = [rival("Marta", 13, [(:cod, 10), (:crab, 9)])]
+  expect ledger(after(Auction { ..small_auction(), rivals }, [:pass, :buy, :pass])) == """
+    The ledger, with everyone's coins after each sale:
+      Crate  Fish  Buyer   Price  You  Marta
+                                   10     13
+          1  cod   Marta      10   10      3
+          2  crab  You         3    7      3
+          3  eel   nobody      -    7      3
+    """
+}
+
 expect fish_names([:cod]) == "cod"
 expect fish_names([:cod, :eel, :tuna]) == "cod, eel and tuna"

@@ -27,6 +27,9 @@ const help = """
 
   buy, b       take the crate on the block
   pass, p      let it go; a line such as "p b p" makes several moves
+  undo, u      take back the last sale
+  rewind N, r  go back to crate N, or with no number, to the start
+  ledger       show every sale so far, and everyone's coins after it
   board        show the crates, and the rivals' habits
   next         go on to the next auction
   auction N    go to auction N
@@ -52,6 +55,9 @@ pub fn Session.respond(edit self, command: Command) -> Text? {
     :moves(moves) => @play(moves)
     :look => @prompt()
     :board => @overview()
+    :ledger => screen.ledger(@market)
+    :undo => @rewind(@market.turn())
+    :rewind(crate) => @rewind(crate)
     :next => @open(@number.checked_add(1) else return "This is the very last auction.")
     :auction(number) => @open(number)
     :help => help
@@ -84,8 +90,22 @@ fn Session.play(edit self, moves: [Move]) -> Text {
   "{report}\n{@prompt()}"
 }
 
+fn Session.rewind(edit self, crate: Int) -> Text {
+  sold = @market.turn()
+  if sold == 0 { return "You're already at the first crate." }
+  if not (1 <= crate <= sold) {
+    return "You can rewind to a crate that has gone, up to crate {sold}."
+  }
+
+  @market.rewind(crate - 1)
+  "Back to crate {crate}.\n\n{@prompt()}"
+}
+
 fn Session.prompt(self) -> Text {
-  if @market.sold_out_fish() is some(fish) { return "The last {fish} has gone, and you needed it." }
+  if @market.sold_out_fish() is some(fish) {
+    return "The last {fish} has gone, and you needed it.\nType rewind to try another plan."
+  }
+
   if @market.status() == :playing { return screen.block(@market) }
   """
     Your list is complete, with {screen.coins(@market.cook_coins())} to spare. Dinner is served!
