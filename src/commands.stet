@@ -9,6 +9,7 @@ pub type Command =
   | look                // at the crate on the block
   | board
   | ledger
+  | hint
   | next
   | auction(Number)
   | help
@@ -32,6 +33,7 @@ pub fn parse(line: [u8]) -> Command {
     ["rewind" | "r" | "restart"] => :rewind(1)
     ["rewind" | "r", digits] => :rewind(digits.to_int() else fail Mistake.bad_rewind)
     ["rewind" | "r", ..] => fail Mistake.bad_rewind
+    ["hint"] => :hint
     ["next"] => :next
     ["auction", digits] => :auction(
       Number.of(digits.to_int() else fail Mistake.bad_auction) else fail Mistake.bad_auction

@@ -20,6 +20,8 @@ test "auction 1 is won by letting Marta have the first cod" with scenarios {
       Marta takes crate 4 (eel) at 9, and has 0 coins left.
       You take crate 5 (cod) at 5, and have 0 coins left.
 
+      You let Marta have crate 1 at 15.
+      So Marta couldn't bid 13 on crate 2, which you got for 11.
       Your list is complete, with 0 coins to spare. Dinner is served!
       Type next for another auction.
 
@@ -66,6 +68,14 @@ test "only a crate that has gone can be rewound to" with scenarios {
     for crate in ["0", "3", "-9223372036854775808"] {
       expect answers("p p\nrewind {crate}\n").ends_with("has gone, up to crate 2.\n")
     }
+  })
+}
+
+test "a hint says whether the cook can still win, and where it went wrong" with scenarios {
+  with_game(() => {
+    expect answers("hint\n") == "You can still win from here. Watch Marta's purse.\n"
+    expect answers("p p p\nhint\n").ends_with("slipped away at crate 2, so type: rewind 2\n")
+    expect answers("p b p p b\nhint\n").ends_with("Type next for another auction.\n")
   })
 }
 

@@ -26,6 +26,17 @@ fn find_plan_from(market: Market, move: Move) -> List<Move>? {
   plan
 }
 
+// The latest turn, up to the present one, from which the cook could win.
+pub fn last_winnable_turn(market: Market) -> Size? {
+  var earlier = copy market
+  while find_plan(earlier) is none {
+    if earlier.turn() == 0 { return none }
+    earlier.rewind(earlier.turn() - 1)
+  }
+
+  earlier.turn()
+}
+
 // Plays out a plan that the cook can pay for.
 pub fn follow(take market: Market, plan: [Move]) -> Market {
   for move in plan {

@@ -10,6 +10,13 @@ test "the search finds the one way through, and knows when it has been missed" {
   expect find_plan(Market(Auction { ..small_auction(), purse: 9 })) is none
 }
 
+test "the last winnable turn is the one with the first mistake" {
+  expect last_winnable_turn(after(small_auction(), [:pass, :buy])) == 2
+  expect last_winnable_turn(after(small_auction(), [:pass, :buy, :pass, :pass])) == 3
+  expect last_winnable_turn(after(small_auction(), [:buy, :pass])) == 0
+  expect last_winnable_turn(after(Auction { ..small_auction(), purse: 9 }, [:pass])) is none
+}
+
 test "a plan has to be paid for, and has to fill the list" {
   start = Market(small_auction())
   expect wins(start, [:pass, :buy, :pass, :buy])

@@ -3,6 +3,7 @@
 import unicode
 import ./auction { Fish, Rival, Temper, opening_price }
 import ./market { Buyer, Market }
+import ./offers { Overspend }
 
 pub fn coins(amount: Int) -> Text { amount.with_noun("coin", "coins") }
 
@@ -183,4 +184,12 @@ pub fn last_sale(market: Market) -> Text {
     some(:cook) => "You take {crate} at {sale.price}, and have {coins(market.cook_coins())} left."
     some(:rival(seat)) => "{market.auction.rivals[seat].name} takes {crate} at {sale.price}, and has {coins(market.rival_coins(seat))} left."
   }
+}
+
+// Tells a winner why their plan worked.
+pub fn overspend(market: Market, moment: Overspend) -> Text {
+  name = market.auction.rivals[moment.seat].name
+  lure = "crate {moment.lure + 1} at {market.ledger[moment.lure].price}"
+  bargain = "crate {moment.bargain + 1}, which you got for {market.ledger[moment.bargain].price}"
+  "You let {name} have {lure}.\nSo {name} couldn't bid {moment.wish} on {bargain}."
 }

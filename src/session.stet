@@ -3,6 +3,7 @@ import ./commands { Command }
 import ./generator { Number }
 import ./market { Market, Move }
 import ./offers { Offer }
+import ./plans
 import ./screen
 
 pub const welcome = """
@@ -31,6 +32,7 @@ const help = """
   rewind N, r  go back to crate N, or with no number, to the start
   ledger       show every sale so far, and everyone's coins after it
   board        show the crates, and the rivals' habits
+  hint         say whether you can still win, and where it went wrong
   next         go on to the next auction
   auction N    go to auction N
   quit         leave
@@ -58,6 +60,7 @@ pub fn Session.respond(edit self, command: Command) -> Text? {
     :ledger => screen.ledger(@market)
     :undo => @rewind(@market.turn())
     :rewind(crate) => @rewind(crate)
+    :hint => @hint()
     :next => @open(@number.checked_add(1) else return "This is the very last auction.")
     :auction(number) => @open(number)
     :help => help
@@ -101,13 +104,28 @@ fn Session.rewind(edit self, crate: Int) -> Text {
   "Back to crate {crate}.\n\n{@prompt()}"
 }
 
+fn Session.hint(self) -> Text {
+  if @market.status() == :won { return @prompt() }
+  turn = plans.last_winnable_turn(@market) else panic("every offer can be won")
+  if turn < @market.turn() {
+    return "No plan wins from here. It slipped away at crate {turn + 1}, so type: rewind {turn + 1}"
+  }
+
+  name = @market.auction.rivals[@offer.overspend.seat].name
+  "You can still win from here. Watch {name}'s purse."
+}
+
 fn Session.prompt(self) -> Text {
   if @market.sold_out_fish() is some(fish) {
-    return "The last {fish} has gone, and you needed it.\nType rewind to try another plan."
+    return "The last {fish} has gone, and you needed it.\nType rewind to try another plan, or ask for a hint."
   }
 
   if @market.status() == :playing { return screen.block(@market) }
+
+  // An offer has only one plan that wins, so its overspend is the one that the player brought
+  // about.
   """
+    {screen.overspend(@market, @offer.overspend)}
     Your list is complete, with {screen.coins(@market.cook_coins())} to spare. Dinner is served!
     Type next for another auction.
     """
