@@ -19,8 +19,8 @@ pub table Level | title: Str | crates: Size | fish: Size | list: Size | rivals: 
 }
 
 pub table level_of(number: Number) -> Level {
-  1..=2   => :apprentice
-  3..=5   => :line_cook
+  1       => :apprentice
+  2..=5   => :line_cook
   6..=9   => :sous_chef
   10..=14 => :head_chef
   else    => :old_salt
@@ -31,19 +31,21 @@ const names: List<Text> = ["Marta", "Otto", "Ines", "Bram", "Yuki", "Dara", "Pav
 pub fn offer(number: Number) -> Offer {
   var rng = random.new(number)
   loop {
-    if attempt(edit rng, level_of(number)) is some(found) { return found }
+    if attempt(edit rng, number) is some(found) { return found }
   }
 }
 
-fn attempt(edit rng: random.Rng, level: Level) -> Offer? {
-  var auction = draw_auction(edit rng, level)
+fn attempt(edit rng: random.Rng, number: Number) -> Offer? {
+  var auction = draw_auction(edit rng, number)
+  if not auction.crates.all(fish => is_wanted(auction, fish)) { return none }
   auction.purse = try least_purse(auction)
   auction.purse += rng.below(3)  // Spare coins, so that the purse doesn't give away the exact bill.
   found = offers.check(auction) catch _flaw { return none }
-  if is_interesting(found, level) { found } else { none }
+  if is_interesting(found, level_of(number)) { found } else { none }
 }
 
-fn draw_auction(edit rng: random.Rng, level: Level) -> Auction {
+fn draw_auction(edit rng: random.Rng, number: Number) -> Auction {
+  level = level_of(number)
   fish = rng.sample(Fish.all, level.fish)
   list = copy fish[..level.list]
 
@@ -52,10 +54,7 @@ fn draw_auction(edit rng: random.Rng, level: Level) -> Auction {
   while crates.size < level.crates { crates.push(fish[rng.below(fish.size)]) }
   rng.shuffle(edit crates)
 
-  var tempers = rng.sample(draw_tempers(edit rng), level.tempers)
-  tempers.grow_to(level.rivals, :steady)
-  rng.shuffle(edit tempers)
-
+  tempers = draw_tempers(edit rng, number)
   var rivals = List<Rival>()
   for seat, name in rng.sample(names, level.rivals) {
     var wants = List<Want>()
@@ -70,13 +69,25 @@ fn draw_auction(edit rng: random.Rng, level: Level) -> Auction {
   Auction { crates, rivals, purse: 12 * level.list, list: list.sorted_by(each => Int(each)) }
 }
 
-fn draw_tempers(edit rng: random.Rng) -> List<Temper> {
-  [
+// One for each seat. Auctions 2 to 5 introduce the kinds in order.
+fn draw_tempers(edit rng: random.Rng, number: Number) -> List<Temper> {
+  level = level_of(number)
+  kinds: List<Temper> = [
     :stubborn(rng.between(2, 4)),
     :rash(rng.between(13, 18)),
     :anxious(rng.between(4, 8)),
     :jealous(rng.between(2, 4)),
   ]
+
+  first = if level.tempers > 1 { rng.below(kinds.size) } else { (number - 2).floor_mod(kinds.size) }
+  var tempers = List.filled_by(level.tempers, at => kinds[(first + at) % kinds.size])
+  tempers.grow_to(level.rivals, :steady)
+  rng.shuffle(edit tempers)
+  tempers
+}
+
+fn is_wanted(auction: Auction, fish: Fish) -> Bool {
+  auction.rivals.any(rival => rival.usual_price(fish) is not none)
 }
 
 // The smallest purse that can fill the list, or none if even the auction's own can't.
@@ -107,8 +118,20 @@ fn is_interesting(found: Offer, level: Level) -> Bool {
   lasts_to_the_end
     and has_no_giveaway
     and has_no_bystander
+    and 3 * real_choices(found) >= 2 * auction.crates.size
     and not plans.shortcut_wins(Market(auction), :wait)
     and tempers_matter(found)
+}
+
+// At how many of the solution's crates the cook could either buy or pass.
+fn real_choices(found: Offer) -> Int {
+  var market = Market(found.auction), count = 0
+  for move in found.solution {
+    if market.can_afford() { count += 1 }
+    market = plans.follow(market, [move])
+  }
+
+  count
 }
 
 // A player who ignores the tempers mustn't arrive at the solution.

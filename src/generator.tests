@@ -5,16 +5,29 @@ test "a number always gives the same auction, and the next number another" {
 
 test "each level has its size and its tempers" {
   (number, crates, rivals, tempers) =
-    each((2, 5, 2, 0), (3, 6, 2, 1), (9, 8, 3, 2), (10, 10, 4, 4), (16, 9, 3, 3))
+    each((1, 5, 2, 0), (2, 6, 2, 1), (9, 8, 3, 2), (10, 10, 4, 4), (16, 9, 3, 3))
   auction = offer(number).auction
   expect (auction.crates.size, auction.rivals.size) == (crates, rivals)
   expect auction.rivals.count(rival => rival.temper != :steady) == tempers
+}
+
+test "auctions 2 to 5 introduce the tempers one at a time" {
+  expect offer(2).auction.rivals.any(rival => rival.temper is :stubborn(_))
+  expect offer(3).auction.rivals.any(rival => rival.temper is :rash(_))
+  expect offer(4).auction.rivals.any(rival => rival.temper is :anxious(_))
+  expect offer(5).auction.rivals.any(rival => rival.temper is :jealous(_))
 }
 
 test "the cook has a choice of crates for each fish, and waiting for the last ones fails" {
   auction = offer(each(1..=14)).auction
   for fish in auction.list { expect auction.crates.count(crate => crate == fish) >= 2 }
   expect not plans.shortcut_wins(Market(auction), :wait)
+}
+
+test "every fish has a rival who wants it, and the cook can pay for most crates on the way" {
+  found = offer(each(1..=14))
+  expect found.auction.crates.all(fish => is_wanted(found.auction, fish))
+  expect real_choices(found) > found.auction.crates.size / 2
 }
 
 test "an old salt has to buy a crate just to deny it to a rival" {

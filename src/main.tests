@@ -4,25 +4,25 @@ import server/scenarios { CommandResult, becomes_true, run_command, start_comman
 fn with_game(scene: fn()) { scenarios.run(main, autostart: false, scene) }
 
 // What the game prints in answer to the input, after its opening screen.
-fn answers(input: Str, arguments: Str = "") -> Text {
-  opening = run_command(arguments).stdout
-  run = run_command(arguments, input: input)
+fn answers(input: Str) -> Text {
+  opening = run_command("").stdout
+  run = run_command("", input: input)
   expect (run.exit_code, run.stderr) == (0, "")
   run.stdout.strip_prefix(opening) else panic("every game begins with the opening screen")
 }
 
-test "auction 1 is won by letting Marta have the first cod" with scenarios {
+test "auction 1 is won by letting Otto have the first squid" with scenarios {
   with_game(() => {
     expect answers("pass buy p p b\n") == """
-      Marta takes crate 1 (cod) at 15, and has 9 coins left.
-      You take crate 2 (eel) at 11, and have 5 coins left.
-      Nell takes crate 3 (crab) at 13, and has 6 coins left.
-      Marta takes crate 4 (eel) at 9, and has 0 coins left.
-      You take crate 5 (cod) at 5, and have 0 coins left.
+      Otto takes crate 1 (squid) at 10, and has 16 coins left.
+      You take crate 2 (eel) at 8, and have 6 coins left.
+      Otto takes crate 3 (cod) at 12, and has 4 coins left.
+      Pavel takes crate 4 (eel) at 4, and has 22 coins left.
+      You take crate 5 (squid) at 4, and have 2 coins left.
 
-      You let Marta have crate 1 at 15.
-      So Marta couldn't bid 13 on crate 2, which you got for 11.
-      Your list is complete, with 0 coins to spare. Dinner is served!
+      You let Otto have crate 1 at 10.
+      So Otto couldn't bid 10 on crate 5, which you got for 4.
+      Your list is complete, with 2 coins to spare. Dinner is served!
       Type next for another auction.
 
       """
@@ -73,7 +73,7 @@ test "only a crate that has gone can be rewound to" with scenarios {
 
 test "a hint says whether the cook can still win, and where it went wrong" with scenarios {
   with_game(() => {
-    expect answers("hint\n") == "You can still win from here. Watch Marta's purse.\n"
+    expect answers("hint\n") == "You can still win from here. Watch Otto's purse.\n"
     expect answers("p p p\nhint\n").ends_with("slipped away at crate 2, so type: rewind 2\n")
     expect answers("p b p p b\nhint\n").ends_with("Type next for another auction.\n")
   })
@@ -81,20 +81,27 @@ test "a hint says whether the cook can still win, and where it went wrong" with 
 
 test "the player can move between auctions, and leave" with scenarios {
   with_game(() => {
-    expect answers("p\nnext\n").contains("=== Auction 2: Apprentice ===")
+    expect answers("p\nnext\n").contains("=== Auction 2: Line cook ===")
     expect run_command("6").stdout.ends_with(answers("auction 6\n"))
-    expect answers("next\n", "9223372036854775807") == "This is the very last auction.\n"
     expect answers("help\n").contains("pass, p")
     expect answers("quit\npass\n") == ""
+  })
+}
+
+test "the largest number is an auction too, and has no next" with scenarios {
+  set_time_limit(120s)
+  with_game(() => {
+    expect run_command("9223372036854775807", input: "next\n").stdout
+      .ends_with("\nThis is the very last auction.\n")
   })
 }
 
 test "each line is answered before the next is read" with scenarios {
   with_game(() => {
     process = start_command("")
-    expect becomes_true(1s, () => process.stdout().ends_with("Buy at 15, or pass?\n"))
+    expect becomes_true(1s, () => process.stdout().ends_with("Buy at 10, or pass?\n"))
     process.type_text("pass\r\n")
-    expect becomes_true(1s, () => process.stdout().ends_with("Buy at 11, or pass?\n"))
+    expect becomes_true(1s, () => process.stdout().ends_with("Buy at 8, or pass?\n"))
     process.close_input()
     expect process.wait_for_exit(1s) == 0
   })

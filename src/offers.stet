@@ -9,7 +9,7 @@ pub data Overspend {
   seat: Size,
   lure: Size,     // the position of the crate that the rival got
   bargain: Size,  // the position of the crate that the cook got
-  wish: Int,      // what the rival would have paid for it
+  wish: Int,      // what the rival would have bid on it, with the lure's price still in their purse
 }
 
 pub type Offer {
@@ -42,7 +42,8 @@ fn find_overspend(start: Market, plan: [Move]) -> Overspend? {
       match move {
         :pass => if market.sale_if_passed().buyer is some(:rival(seat)) { lures[seat] = turn }
         :buy => for seat, lure in lures {
-          wish = min(market.wish(seat), opening_price)
+          coins_without_lure = market.rival_coins(seat) + market.ledger[lure].price
+          wish = min(market.wish(seat), min(coins_without_lure, opening_price))
           if wish > market.cook_price() { return Overspend { seat, lure, bargain: turn, wish } }
         }
       }
