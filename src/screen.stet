@@ -47,7 +47,14 @@ pub fn board(market: Market) -> Text {
       auction.rivals.map(rival => [rival.name, coins(rival.purse), habit(rival.temper)]),
       [0, 2],
     ),
+    small_print(auction.rivals),
   ].join("\n")
+}
+
+fn small_print(rivals: [Rival]) -> Text {
+  ties = "Ties go to you, and then to the rivals in this order."
+  if not rivals.any(rival => rival.temper is :stubborn(_) | :rash(_)) { return ties }
+  "{ties}\nA rival is denied when they bid on a crate, and you or another rival get it."
 }
 
 fn price_cell(rival: Rival, fish: Fish) -> Text {

@@ -16,7 +16,13 @@ test "the board shows every crate, price, purse and temper" {
     What the rivals start with, and their tempers:
       Marta  13 coins  steady: keeps to the usual prices
       Otto   20 coins  steady: keeps to the usual prices
+    Ties go to you, and then to the rivals in this order.
     """
+}
+
+test "the board explains denial if a temper depends on it" {
+  rivals = [rival("A", 9, [(:cod, 3)], each(Temper.stubborn(2), Temper.rash(9)))]
+  expect board(Market(Auction { ..small_auction(), rivals })).contains("A rival is denied when")
 }
 
 test "the block shows the bids, and the price falling to the highest" {
