@@ -1,0 +1,88 @@
+// Compares the game with a model that has read nothing but the printed board.
+import ./auction { Auction, Price, Temper }
+import ./generator
+import ./market { Market, Move }
+import ./plans
+import ./reader { Model, read_board }
+import ./samples { rival }
+import ./screen
+
+fn sales_of(market: Market) -> List<Text> {
+  market.ledger.map(sale => match sale.buyer {
+    none => "nobody {sale.price}"
+    some(:cook) => "You {sale.price}"
+    some(:rival(seat)) => "{market.auction.rivals[seat].name} {sale.price}"
+  })
+}
+
+fn letters(plan: [Move]) -> Text {
+  plan.map(move => if move == :buy { "b" } else { "p" }).join("")
+}
+
+// Tries both moves at every crate, and returns whether the model can win from here.
+fn compare_all_plays(market: Market, model: Model) -> Bool {
+  expect sales_of(market) == model.sales
+  expect [market.cook_coins()]
+      + List.filled_by(model.purses().size - 1, seat => market.rival_coins(seat))
+    == model.purses()
+  expect (market.status() == :won) == model.missing.is_empty()
+
+  var can_win = model.missing.is_empty()
+  if not model.is_over() {
+    for move in Move.all {
+      next = market.after(move)
+      expected = model.sell(move == :buy)
+      expect (next is none) == (expected is none)
+      if next is some(real) and expected is some(modeled) and compare_all_plays(real, modeled) {
+        can_win = true
+      }
+    }
+  }
+
+  expect (plans.find_plan(market) is not none) == can_win
+  can_win
+}
+
+test "an offered auction plays as printed, has one winning plan, and needs an overspend" {
+  set_time_limit(120s)
+  offer = generator.offer(each(1..=17))
+  start = Market(offer.auction)
+  model = read_board(screen.board(start))
+  expect compare_all_plays(start, model)
+  expect model.winning_plans() == [letters(offer.solution)]
+  expect not model.grabbing_wins()
+  expect model.with_rich_rivals().winning_plans().is_empty()
+}
+
+// Few kinds of fish and small purses, so that rivals clash and run short.
+type Kind = Int where 0 <= it <= 2
+type Purse = Int where 0 <= it <= 40
+type Kinds = List<Kind> where 1 <= it.size <= 7
+data Drawn { purse: Purse, wants: List<(Kind, Price)>, temper: Temper }
+type Rivals = List<Drawn> where 1 <= it.size <= 4
+
+test "any auction plays as printed, offered or not" (
+  crates: Kinds,
+  drawn: Rivals,
+  purse: Purse,
+  needs_two: Bool,
+) {
+  kinds = auction.Fish.all
+  rivals = List.filled_by(
+    drawn.size,
+    seat => rival(
+      "R{seat}",
+      drawn[seat].purse,
+      drawn[seat].wants.map(((kind, price)) => (kinds[kind], price)),
+      drawn[seat].temper,
+    ),
+  )
+  list = copy kinds[..if needs_two { 2 } else { 1 }]
+  start = Market(Auction { crates: crates.map(kind => kinds[kind]), rivals, purse, list })
+  model = read_board(screen.board(start))
+  _ = compare_all_plays(start, model)
+  expect plans.shortcut_wins(start, :grab) == model.grabbing_wins()
+  if plans.find_plan(start) is some(plan) {
+    expect plans.is_only_plan(start, plan) == (model.winning_plans().size == 1)
+  }
+}

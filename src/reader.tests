@@ -1,0 +1,124 @@
+// A player's-eye model of the game. It knows only what the board prints and what the help says, and
+// calls none of the game's code: it keeps running purses, and calls out each price in turn.
+
+data Bidder {
+  name: Text,
+  coins: Int,
+  prices: List<Int?>,  // one for each crate
+  temper: Text,
+  amount: Int,  // the number in the temper's description
+  denied: Int = 0,
+}
+
+pub data Model {
+  fish: List<Text>,
+  bidders: List<Bidder>,
+  coins: Int,
+  missing: List<Text>,
+  crates_bought: Int = 0,
+  sales: List<Text> = [],  // such as "Otto 10", "You 4" or "nobody 0"
+}
+
+pub fn read_board(board: Str) -> Model {
+  [intro, crates, rivals] = board.split_text("\n\n").list() else panic("a board has three parts")
+  rows = crates.lines()[2..].map(line => line.words().map(word => "{word}"))
+  names = crates.lines()[1].words().list()[2..]
+
+  var bidders = List<Bidder>()
+  for seat, name in names {
+    words = rivals.lines()[seat + 1].words().list()
+    expect words[0] == name
+    bidders.push(Bidder {
+      name,
+      coins: first_number(words[1..]),
+      prices: rows.map(row => row[row.size - names.size + seat].to_int()),
+      temper: words[3],
+      amount: if words[3] == "steady:" { 0 } else { first_number(words[4..]) },
+    })
+  }
+
+  list = intro.cut(':').1 else panic("the list follows a colon")
+  Model {
+    fish: rows.map(row => row[1]),
+    bidders,
+    coins: first_number(intro.words().list()),
+    missing: list.words()
+      .map(word => "{word.trim_chars(ascii_set(",."))}")
+      .filter(word => word != "and"),
+  }
+}
+
+fn first_number(words: [Str]) -> Int {
+  words.filter_map(word => word.to_int()).first() else panic("there's a number")
+}
+
+pub fn Model.is_over(self) -> Bool { @missing.is_empty() or @sales.size == @fish.size }
+
+fn Model.would_take(self, bidder: Bidder, called: Int) -> Bool {
+  at = @sales.size
+  if called > bidder.coins { return false }
+  if bidder.temper == "rash:" and bidder.denied > 0 { return called <= bidder.amount }
+  var limit = bidder.prices[at] else return false
+  if bidder.temper == "stubborn:" { limit += bidder.amount * bidder.denied }
+  if bidder.temper == "jealous:" { limit += bidder.amount * @crates_bought }
+  if bidder.temper == "anxious:" and @fish.find_last_where(fish => fish == @fish[at]) == at {
+    limit += bidder.amount
+  }
+
+  called <= limit
+}
+
+// The model after the next crate has gone, or none if the cook wants it and can't pay.
+pub fn Model.sell(self, cook_wants_it: Bool) -> Model? {
+  var called = 25
+  while called > 1 and not @bidders.any(bidder => @would_take(bidder, called)) { called -= 1 }
+
+  var next = copy self
+  for seat, bidder in @bidders {
+    if @would_take(bidder, 1) { next.bidders[seat].denied += 1 }
+  }
+
+  if cook_wants_it {
+    if called > @coins { return none }
+    next.coins -= called
+    next.crates_bought += 1
+    next.missing.retain(fish => fish != @fish[@sales.size])
+    next.sales.push("You {called}")
+  } else if @bidders.find_where(bidder => @would_take(bidder, called)) is some(seat) {
+    next.bidders[seat].coins -= called
+    next.bidders[seat].denied = 0
+    next.sales.push("{@bidders[seat].name} {called}")
+  } else {
+    next.sales.push("nobody 0")
+  }
+
+  next
+}
+
+// Every way to fill the list, each as a string such as "pbppb".
+pub fn Model.winning_plans(self) -> List<Text> {
+  if @is_over() {
+    return if @missing.is_empty() { [""] } else { [] }
+  }
+
+  var plans = List<Text>()
+  for letter in ["b", "p"] {
+    next = @sell(letter == "b") else continue
+    for rest in next.winning_plans() { plans.push(letter + rest) }
+  }
+
+  plans
+}
+
+pub fn Model.grabbing_wins(self) -> Bool {
+  if @is_over() { return @missing.is_empty() }
+  next = @sell(@missing.has(@fish[@sales.size])) else @sell(false) else panic("passing is free")
+  next.grabbing_wins()
+}
+
+// The same auction, if the rivals never ran short.
+pub fn Model.with_rich_rivals(self) -> Model {
+  Model { ..self, bidders: @bidders.map(bidder => Bidder { ..bidder, coins: 1_000_000 }) }
+}
+
+pub fn Model.purses(self) -> List<Int> { [@coins] + @bidders.map(bidder => bidder.coins) }
