@@ -12,6 +12,21 @@ pub type Bid = Int where 0 <= it <= opening_price
 pub data Sale { buyer: Buyer?, price: Bid, bids: List<Bid> }
 
 pub type Market { pub readonly auction: Auction, pub readonly ledger: List<Sale> }
+  // A crate has at most one line in the ledger, and a line has at most one buyer.
+  claim @ledger.size <= @auction.crates.size
+
+  // No crate is given away, and nobody pays for one that went unsold.
+  claim every sale in @ledger { (sale.buyer is none) == (sale.price == 0) }
+
+  // Nobody has spent coins that they didn't have.
+  claim paid(@ledger, :cook) <= @auction.purse
+  claim every seat, rival in @auction.rivals { paid(@ledger, :rival(seat)) <= rival.purse }
+
+spec fn charge(sale: Sale, buyer: Buyer) -> Int {
+  if sale.buyer == buyer { sale.price } else { 0 }
+}
+
+spec fn paid(ledger: [Sale], buyer: Buyer) -> Int { ledger.sum(sale => charge(sale, buyer)) }
 
 pub fn Market.new(take auction: Auction) -> Market { Market { auction, ledger: [] } }
 
@@ -93,6 +108,8 @@ pub fn Market.wish(self, seat: Size) -> Int {
 pub fn Market.bid(self, seat: Size) -> Bid {
   require @has_crates(), seat < @auction.rivals.size
 
+  claim result <= @rival_coins(seat)
+
   min(@wish(seat), min(@rival_coins(seat), opening_price))
 }
 
@@ -100,6 +117,16 @@ pub fn Market.bid(self, seat: Size) -> Bid {
 // a tie goes to the earlier seat.
 pub fn Market.sale_if_passed(self) -> Sale {
   require @has_crates()
+
+  claim result.bids.size == @auction.rivals.size
+  claim every seat, bid in result.bids { bid == @bid(seat) and bid <= result.price }
+  claim match result.buyer {
+    none => result.price == 0
+    some(:cook) => false
+    some(:rival(seat)) => seat < result.bids.size
+      and result.price == result.bids[seat] > 0
+      and every earlier in 0..seat { result.bids[earlier] < result.price }
+  }
 
   var sale = Sale { buyer: none, price: 0, bids: [] }
   for seat in 0..@auction.rivals.size {
@@ -131,6 +158,27 @@ pub fn Market.can_afford(self) -> Bool {
 pub fn Market.settle(edit self, move: Move) -> Bool {
   require @has_crates()
 
+  claim result == (move == :pass or (old self).cook_price() <= (old self).cook_coins())
+  claim @auction == old @auction
+  claim @ledger
+    == if not result {
+      old @ledger
+    } else if move == :pass {
+      old @ledger + [(old self).sale_if_passed()]
+    } else {
+      old @ledger
+        + [Sale { ..(old self).sale_if_passed(), buyer: :cook, price: (old self).cook_price() }]
+    }
+
+  // Only the buyer pays.
+  claim if result {
+    sale = @ledger[@turn() - 1]
+    @cook_coins() == (old self).cook_coins() - charge(sale, :cook)
+      and every seat in 0..@auction.rivals.size {
+        @rival_coins(seat) == (old self).rival_coins(seat) - charge(sale, :rival(seat))
+      }
+  }
+
   var sale = @sale_if_passed()
   if move == :buy {
     if not @can_afford() { return false }
@@ -154,5 +202,20 @@ pub fn Market.after(self, move: Move) -> Market? {
 pub fn Market.rewind(edit self, turn: Size) {
   require turn <= @turn()
 
+  claim @auction == old @auction and @ledger == (old @ledger)[..turn]
+
   @ledger.truncate(turn)
+}
+
+// Whatever is played next, rewinding to this crate brings back this very market.
+pub fn rewinding_restores(market: Market, moves: [Move]) -> Bool {
+  claim result
+
+  var later = copy market
+  for move in moves {
+    if later.has_crates() { _ = later.settle(move) }
+  }
+
+  later.rewind(market.turn())
+  later == market
 }
