@@ -53,7 +53,13 @@ pub fn Market.rival_coins(self, seat: Size) -> Int {
   @auction.rivals[seat].purse - @spent_by(:rival(seat))
 }
 
+spec fn Market.has_bought(self, fish: Fish) -> Bool {
+  any at, sale in @ledger { sale.buyer == :cook and @auction.crates[at] == fish }
+}
+
 pub fn Market.needs(self, fish: Fish) -> Bool {
+  claim result == (@auction.list.has(fish) and not @has_bought(fish))
+
   if not @auction.list.has(fish) { return false }
   for at, sale in @ledger {
     if sale.buyer == :cook and @auction.crates[at] == fish { return false }
@@ -70,6 +76,11 @@ pub fn Market.sold_out_fish(self) -> Fish? {
 }
 
 pub fn Market.status(self) -> Status {
+  claim (result == :won) == every fish in @auction.list { @has_bought(fish) }
+  claim (result == :lost) == any fish in @auction.list {
+    not @has_bought(fish) and not @auction.crates[@turn()..].has(fish)
+  }
+
   if not @auction.list.any(fish => @needs(fish)) { return :won }
   if @sold_out_fish() is none { :playing } else { :lost }
 }
@@ -205,6 +216,15 @@ pub fn Market.rewind(edit self, turn: Size) {
   claim @auction == old @auction and @ledger == (old @ledger)[..turn]
 
   @ledger.truncate(turn)
+}
+
+// The market as it was when the crate at this position came up.
+pub fn Market.as_of(self, turn: Size) -> Market {
+  require turn <= @turn()
+
+  var earlier = copy self
+  earlier.rewind(turn)
+  earlier
 }
 
 // Whatever is played next, rewinding to this crate brings back this very market.

@@ -17,6 +17,14 @@ pub type Offer {
   pub readonly solution: List<Move>,
   pub readonly overspend: Overspend,
 }
+  // The list is affordable, by one plan alone.
+  claim plans.is_winning(Market(@auction), @solution)
+  claim plans.is_forced(Market(@auction), @solution)
+
+  claim not plans.grabbing_wins(Market(@auction))
+
+  // No plan would win if the rivals couldn't overspend.
+  claim not plans.is_winnable(Market(with_deep_purses(@auction)))
 
 pub type Flaw = unaffordable | grabbing_wins | several_plans | no_overspend
 

@@ -2,7 +2,41 @@
 import ./market { Market, Move }
 
 // Whether the moves, made in order, are all paid for and fill the cook's list.
+pub spec fn is_winning(market: Market, plan: [Move]) -> Bool {
+  match market.status() {
+    :won => true
+    :lost => false
+    :playing =>
+      plan.size > 0 and market.after(plan[0]) is some(next) and is_winning(next, plan[1..])
+  }
+}
+
+pub spec fn is_winnable(market: Market) -> Bool {
+  any plan: List<Move> { is_winning(market, plan) }
+}
+
+// Whether every plan that wins begins with these moves.
+pub spec fn is_forced(market: Market, moves: [Move]) -> Bool {
+  every plan: List<Move> {
+    if is_winning(market, plan) { plan.size >= moves.size and plan[..moves.size] == moves }
+  }
+}
+
+// Whether the cook fills the list by buying every needed fish that they can pay for.
+pub spec fn grabbing_wins(market: Market) -> Bool {
+  decreases market.auction.crates.size - market.turn()
+
+  if market.status() != :playing { return market.status() == :won }
+  if market.needs(market.fish_on_block()) and market.after(:buy) is some(next) {
+    return grabbing_wins(next)
+  }
+
+  market.after(:pass) is some(next) and grabbing_wins(next)
+}
+
 pub fn wins(market: Market, plan: [Move]) -> Bool {
+  claim result == is_winning(market, plan)
+
   if market.status() != :playing { return market.status() == :won }
   move = plan.first() else return false
   next = market.after(move) else return false
@@ -11,6 +45,11 @@ pub fn wins(market: Market, plan: [Move]) -> Bool {
 
 // Returns a plan that wins, or none if there isn't one. It ends with the purchase that wins.
 pub fn find_plan(market: Market) -> List<Move>? {
+  claim if result is some(found) { is_winning(market, found) }
+  claim if result is none {
+    every plan: List<Move> { not is_winning(market, plan) }
+  }
+
   match market.status() {
     :won => []
     :lost => none
@@ -21,6 +60,13 @@ pub fn find_plan(market: Market) -> List<Move>? {
 fn find_plan_from(market: Market, move: Move) -> List<Move>? {
   require market.status() == :playing
 
+  claim if result is some(found) { is_winning(market, found) }
+  claim if result is none {
+    every other: List<Move> {
+      if other.first() == move { not is_winning(market, other) }
+    }
+  }
+
   var plan = try find_plan(try market.after(move))
   plan.insert(0, move)
   plan
@@ -28,13 +74,16 @@ fn find_plan_from(market: Market, move: Move) -> List<Move>? {
 
 // The latest turn, up to the present one, from which the cook could win.
 pub fn last_winnable_turn(market: Market) -> Size? {
-  var earlier = copy market
-  while find_plan(earlier) is none {
-    if earlier.turn() == 0 { return none }
-    earlier.rewind(earlier.turn() - 1)
+  claim if result is some(turn) { turn <= market.turn() and is_winnable(market.as_of(turn)) }
+  claim every later in 0..=market.turn() {
+    if result is not some(turn) or later > turn { not is_winnable(market.as_of(later)) }
   }
 
-  earlier.turn()
+  for turn in reverse 0..market.turn() + 1 {
+    if find_plan(market.as_of(turn)) is not none { return turn }
+  }
+
+  none
 }
 
 // Plays out a plan that the cook can pay for.
@@ -48,7 +97,9 @@ pub fn follow(take market: Market, plan: [Move]) -> Market {
 
 // Whether a plan that wins is the only one: the other move at any of its crates loses.
 pub fn is_only_plan(market: Market, plan: [Move]) -> Bool {
-  if market.status() != :playing { return true }
+  claim if result { is_forced(market, plan) }
+
+  if market.status() != :playing { return plan.is_empty() }
   move = plan.first() else return false
   next = market.after(move) else return false
   other: Move = if move == :buy { :pass } else { :buy }
@@ -61,6 +112,8 @@ pub type Shortcut =
   | wait  // buy each needed fish from its last crate
 
 pub fn shortcut_wins(market: Market, shortcut: Shortcut) -> Bool {
+  claim if shortcut == :grab { result == grabbing_wins(market) }
+
   if market.status() != :playing { return market.status() == :won }
   is_due = shortcut == :grab or market.is_last_of_its_fish()
   is_buying = market.needs(market.fish_on_block()) and is_due and market.can_afford()

@@ -159,15 +159,13 @@ pub fn ledger(market: Market) -> Text {
   ]
 
   for at, sale in market.ledger {
-    var earlier = copy market
-    earlier.rewind(at + 1)
     (name, price) = if sale.buyer is some(buyer) {
       (buyer_name(market, buyer), "{sale.price}")
     } else {
       ("nobody", "-")
     }
 
-    rows.push(["{at + 1}", "{auction.crates[at]}", name, price] + purses(earlier))
+    rows.push(["{at + 1}", "{auction.crates[at]}", name, price] + purses(market.as_of(at + 1)))
   }
 
   "The ledger, with everyone's coins after each sale:\n{indented_table(rows, [1, 2])}"
