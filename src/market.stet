@@ -156,6 +156,9 @@ pub fn Market.sale_if_passed(self) -> Sale {
 pub fn Market.cook_price(self) -> Bid {
   require @has_crates()
 
+  claim result >= 1 and every seat in 0..@auction.rivals.size { @bid(seat) <= result }
+  claim result == 1 or any seat in 0..@auction.rivals.size { @bid(seat) == result }
+
   max(@sale_if_passed().price, 1)
 }
 
