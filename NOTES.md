@@ -15,3 +15,18 @@
 5. Grabbing each fish I need at the first chance never wins. I have to let a rival overspend.
 6. Rewinding puts everything back exactly as it was.
 7. A hint never misleads me.
+
+## Other rules
+- A crate opens at 25 and falls to 1. If nobody takes it, it goes unsold.
+- The cook wins a tie. Between rivals, the one who is listed first does.
+- A rival keeps buying the fish they want for as long as they have a coin, and bids their whole purse
+  when their price is more than that.
+- A rival is denied when they bid on a crate and anyone else gets it. A rival with no coins doesn't bid.
+- The auction is won as soon as the list is full, and lost once a needed fish has no crate left. The
+  player isn't told sooner that it can't be won, unless they ask for a hint.
+- Passing is never automatic, even on a crate that the cook can't pay for, so that a line of moves
+  always has one for each crate.
+- A line of moves stops at the first that can't be made. A line with an unknown word makes none.
+- Waiting for the last crate of each needed fish never wins either, and where there are tempers, the
+  solution wouldn't work without them.
+- Nothing is saved, and every auction is open from the start. The end of input leaves the game.

@@ -1,4 +1,4 @@
-// Makes the numbered auctions. A number always gives the same auction, and later ones are larger.
+// Makes the numbered auctions. A number always gives the same auction, and later ones are harder.
 import random
 import ./auction { Auction, Fish, Rival, Temper, Want }
 import ./market { Market, Move }
