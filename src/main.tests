@@ -79,6 +79,46 @@ test "a hint says whether the cook can still win, and where it went wrong" with 
   })
 }
 
+// The hints that the game gives for the input, while the cook can still win.
+fn hints_in(auction: Str, input: Str) -> List<Text> {
+  run = run_command(auction, input: input)
+  expect (run.exit_code, run.stderr) == (0, "")
+  run.stdout.lines().filter(line => line.starts_with("You can still win")).map(line => "{line}")
+}
+
+fn watch(name: Str) -> Text { "You can still win from here. Watch {name}'s purse." }
+
+test "a hint moves on from a rival whose purse no longer matters" with scenarios {
+  set_time_limit(120s)
+  with_game(() => {
+    expect hints_in("10", "p p p b p p b\nhint\np\nhint\nb\n") == [watch("Bram"), watch("Otto")]
+    expect hints_in("6", "p b p p p p b\nhint\n") == [watch("Nell")]
+  })
+}
+
+test "a hint stays with a rival whose purse matters to the last crate" with scenarios {
+  with_game(() => {
+    expect hints_in("1", "hint\np b p p\nhint\n") == [watch("Otto"), watch("Otto")]
+    expect answers("p b p p\nhint\nrewind\nb\nhint\n")
+      .ends_with("\nNo plan wins from here. It slipped away at crate 1, so type: rewind 1\n")
+  })
+}
+
+test "a hint names nobody when no purse matters" with scenarios {
+  set_time_limit(120s)
+  with_game(() => {
+    expect hints_in("25", "b p p p p b p\nhint\n") == ["You can still win from here."]
+  })
+}
+
+test "rewinding brings back the earlier hint" with scenarios {
+  set_time_limit(120s)
+  with_game(() => {
+    expect hints_in("28", "hint\np p p b\nhint\nrewind\nhint\n")
+      == [watch("Dara"), watch("Otto"), watch("Dara")]
+  })
+}
+
 test "the player can move between auctions, and leave" with scenarios {
   with_game(() => {
     expect answers("p\nnext\n").contains("=== Auction 2: Line cook ===")
