@@ -3,7 +3,7 @@
 // Every crate opens at this price, and falls a coin at a time to 1.
 pub const opening_price = 25
 
-pub type Coins = Int where 0 <= it <= 999
+pub type Coins = Int where it >= 0
 pub type Price = Int where 1 <= it <= opening_price
 pub type Fish = bass | cod | crab | eel | hake | sole | squid | tuna
 

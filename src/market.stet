@@ -1,5 +1,5 @@
 // An auction in progress. The ledger is the only state: purses and baskets are worked out from it.
-import ./auction { Auction, Fish, opening_price }
+import ./auction { Auction, Fish, Rival, opening_price }
 
 pub type Buyer = cook | rival(Size)
 pub type Move = buy | pass
@@ -228,6 +228,23 @@ pub fn Market.as_of(self, turn: Size) -> Market {
   var earlier = copy self
   earlier.rewind(turn)
   earlier
+}
+
+// The same market, except that one rival now holds 999 coins. The sales so far stand as they are.
+pub fn Market.with_deep_purse(self, seat: Size) -> Market {
+  require seat < @auction.rivals.size
+
+  claim result.rival_coins(seat) == 999 and result.ledger == @ledger
+  claim result.auction == Auction { ..@auction, rivals: result.auction.rivals }
+  claim result.auction.rivals.size == @auction.rivals.size
+  claim every other, rival in result.auction.rivals {
+    before = @auction.rivals[other]
+    rival == if other == seat { Rival { ..before, purse: rival.purse } } else { before }
+  }
+
+  var auction = copy @auction
+  auction.rivals[seat].purse = @spent_by(:rival(seat)) + 999
+  Market { auction, ledger: @ledger }
 }
 
 // Whatever is played next, rewinding to this crate brings back this very market.

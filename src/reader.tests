@@ -121,4 +121,27 @@ pub fn Model.with_rich_rivals(self) -> Model {
   Model { ..self, bidders: @bidders.map(bidder => Bidder { ..bidder, coins: 1_000_000 }) }
 }
 
+// Whom a hint should name, if the plan is the rest of the winning moves.
+pub fn Model.rival_to_watch(self, plan: Str, first_choice: Str) -> Text? {
+  var named: Text? = none, most_coins = -1
+  for seat, bidder in @bidders {
+    var imagined = copy self
+    imagined.bidders[seat].coins = 999
+    if imagined.is_won_by(plan) { continue }
+    if bidder.name == first_choice { return bidder.name }
+    if bidder.coins > most_coins {
+      named = bidder.name
+      most_coins = bidder.coins
+    }
+  }
+
+  named
+}
+
+fn Model.is_won_by(self, plan: Str) -> Bool {
+  var model = copy self
+  for letter in plan.bytes { model = model.sell(letter == 'b') else return false }
+  model.missing.is_empty()
+}
+
 pub fn Model.purses(self) -> List<Int> { [@coins] + @bidders.map(bidder => bidder.coins) }

@@ -1,6 +1,7 @@
 // One sitting at the game. It takes commands and returns what to print, and uses no ports.
 import ./commands { Command }
 import ./generator { Number }
+import ./hints
 import ./market { Market, Move }
 import ./offers { Offer }
 import ./plans
@@ -53,6 +54,8 @@ pub fn Session.overview(self) -> Text {
 
 // Returns the answer to a command, or none if the player is leaving.
 pub fn Session.respond(edit self, command: Command) -> Text? {
+  claim if command == :hint { self == old self }
+
   match command {
     :moves(moves) => @play(moves)
     :look => @prompt()
@@ -111,8 +114,10 @@ fn Session.hint(self) -> Text {
     return "No plan wins from here. It slipped away at crate {turn + 1}, so type: rewind {turn + 1}"
   }
 
-  name = @market.auction.rivals[@offer.overspend.seat].name
-  "You can still win from here. Watch {name}'s purse."
+  plan = plans.find_plan(@market) else panic("this turn is winnable")
+  seat = hints.rival_to_watch(@market, plan, first_choice: @offer.overspend.seat)
+    else return "You can still win from here."
+  "You can still win from here. Watch {@market.auction.rivals[seat].name}'s purse."
 }
 
 fn Session.prompt(self) -> Text {
