@@ -14,7 +14,8 @@
 4. Every auction I'm offered can be won.
 5. Grabbing each fish I need at the first chance never wins. I have to let a rival overspend.
 6. Rewinding puts everything back exactly as it was.
-7. A hint never misleads me.
+7. A hint never misleads me. It names a rival only if their purse still matters to my winning.
+8. Asking for a hint changes nothing in the auction.
 
 ## Other rules
 - A crate opens at 25 and falls to 1. If nobody takes it, it goes unsold.
@@ -24,6 +25,12 @@
 - A rival is denied when they bid on a crate and anyone else gets it. A rival with no coins doesn't bid.
 - The auction is won as soon as the list is full, and lost once a needed fish has no crate left. The
   player isn't told sooner that it can't be won, unless they ask for a hint.
+- A rival's purse matters if the remaining winning moves would no longer win, were that one rival to
+  hold 999 coins from the crate on the block onward, with all else the same.
+- While the cook can still win, a hint names the rival from the lines that explain the win, if their
+  purse matters. Otherwise it names whoever has the most coins now among those whose purses matter,
+  and a tie goes to the one who is listed first. If no purse matters, it names nobody.
+- A hint depends only on where the player stands, so rewinding brings back the earlier hint.
 - Passing is never automatic, even on a crate that the cook can't pay for, so that a line of moves
   always has one for each crate.
 - A line of moves stops at the first that can't be made. A line with an unknown word makes none.
