@@ -18,8 +18,9 @@ Auction 1 opens like this:
     Buy at 10, or pass?
 
 Type `buy` or `pass`, or several moves at once, as in `p b p`. `undo` and `rewind 2` take sales back,
-`ledger` lists them, `board` shows the habits again, and `hint` says whether you can still win.
-`next` and `auction 7` change the auction, `help` has the full rules, and `quit` leaves.
+`ledger` lists them, `board` shows the habits again, and `hint` says whether you can still win,
+and whose purse to watch, if anyone's still matters. `next` and `auction 7` change the auction, `help`
+has the full rules, and `quit` leaves.
 
 | Auctions | Level | What's new |
 |-|-|-|
@@ -38,12 +39,18 @@ Auctions are generated from their numbers. An Old salt's can take a second or tw
 - Rewinding brings back exactly the earlier ledger, from which every purse and bid is worked out.
 - The search behind the hints finds a winning plan whenever there is one, and the latest crate from
   which you could win.
+- The rival who is chosen for a hint has a purse that matters: if they alone had 999 coins from here
+  on, your remaining winning moves would fail. Nobody is chosen only when no purse matters. It's the
+  hint's first choice while their purse matters, and otherwise the first of the richest whose purses do.
+- Asking for a hint changes nothing in the auction.
 - Every auction is checked before it's offered. One that passes can be won, by just one plan. Grabbing
   each needed fish at the first chance loses it, and so would every plan if each rival had 999 coins.
 
 ## What's only tested
 - That the bids are what the printed habits say. A separate model reads the board's text, and is
   compared with the game on every possible play of auctions 1 to 17, and of random small ones.
+- That a hint prints the chosen rival's name, and that its first choice is the rival from the lines that
+  explain the win. The same model checks the hint at every position of auctions 1 to 17.
 - That the winning plan gives up a crate you need to a rival who later runs short. The generator
   checks this for each auction, with code that isn't proved.
 - That the generator finds an auction for a number, the commands, and all that's printed.
