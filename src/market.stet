@@ -1,5 +1,6 @@
 // An auction in progress. The ledger is the only state: purses and baskets are worked out from it.
 import ./auction { Auction, Fish, Rival, opening_price }
+import ./habits
 
 pub type Buyer = cook | rival(Size)
 pub type Move = buy | pass
@@ -15,6 +16,12 @@ pub type Market { pub readonly auction: Auction, pub readonly ledger: List<Sale>
   // A crate has at most one line in the ledger, and a line has at most one buyer.
   claim @ledger.size <= @auction.crates.size
 
+  // A line has a bid for each rival, and its buyer is someone at the auction.
+  claim every sale in @ledger {
+    sale.bids.size == @auction.rivals.size
+      and if sale.buyer is some(:rival(seat)) { seat < @auction.rivals.size }
+  }
+
   // No crate is given away, and nobody pays for one that went unsold.
   claim every sale in @ledger { (sale.buyer is none) == (sale.price == 0) }
 
@@ -26,7 +33,7 @@ spec fn charge(sale: Sale, buyer: Buyer) -> Int {
   if sale.buyer == buyer { sale.price } else { 0 }
 }
 
-spec fn paid(ledger: [Sale], buyer: Buyer) -> Int { ledger.sum(sale => charge(sale, buyer)) }
+pub spec fn paid(ledger: [Sale], buyer: Buyer) -> Int { ledger.sum(sale => charge(sale, buyer)) }
 
 pub fn Market.new(take auction: Auction) -> Market { Market { auction, ledger: [] } }
 
@@ -87,8 +94,14 @@ pub fn Market.status(self) -> Status {
 
 // How many crates a rival has been denied since they last bought one.
 pub fn Market.denials(self, seat: Size) -> Size {
+  require seat < @auction.rivals.size
+
+  claim result == habits.times_denied(@ledger, seat)
+
   var count = 0
-  for sale in @ledger {
+  for at, sale in @ledger {
+    invariant count == habits.times_denied(@ledger[..at], seat)
+
     if sale.buyer == :rival(seat) { count = 0 } else if sale.bids[seat] > 0 { count += 1 }
   }
 
@@ -105,6 +118,8 @@ pub fn Market.is_last_of_its_fish(self) -> Bool {
 pub fn Market.wish(self, seat: Size) -> Int {
   require @has_crates(), seat < @auction.rivals.size
 
+  claim result == habits.tempered_price(@auction, @ledger, seat)
+
   rival = @auction.rivals[seat]
   if rival.temper is :rash(price) and @denials(seat) > 0 { return price }
   usual = rival.usual_price(@fish_on_block()) else return 0
@@ -119,7 +134,17 @@ pub fn Market.wish(self, seat: Size) -> Int {
 pub fn Market.bid(self, seat: Size) -> Bid {
   require @has_crates(), seat < @auction.rivals.size
 
+  claim result == habits.printed_bid(@auction, @ledger, seat)
   claim result <= @rival_coins(seat)
+
+  // A player who trusts the board isn't caught out. A rival with a coin never sits out a fish that
+  // they want, and only a rash one who has been denied goes for a fish that they don't.
+  spec is_wanted = @auction.rivals[seat].wants.any(want => want.fish == @fish_on_block())
+  claim if is_wanted and @rival_coins(seat) > 0 { result > 0 }
+  claim if not is_wanted and result > 0 {
+    @auction.rivals[seat].temper is :rash(_)
+      and any sale in @ledger { sale.bids[seat] > 0 and sale.buyer != :rival(seat) }
+  }
 
   min(@wish(seat), min(@rival_coins(seat), opening_price))
 }
