@@ -3,6 +3,9 @@
 // Every crate opens at this price, and falls a coin at a time to 1.
 pub const opening_price = 25
 
+// What a rival is imagined to hold, to see how things would go if they couldn't run short.
+pub const deep_purse = 999
+
 pub type Coins = Int where it >= 0
 pub type Price = Int where 1 <= it <= opening_price
 pub type Fish = bass | cod | crab | eel | hake | sole | squid | tuna

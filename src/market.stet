@@ -1,5 +1,5 @@
 // An auction in progress. The ledger is the only state: purses and baskets are worked out from it.
-import ./auction { Auction, Fish, Rival, opening_price }
+import ./auction { Auction, Fish, Rival, deep_purse, opening_price }
 import ./habits
 
 pub type Buyer = cook | rival(Size)
@@ -268,7 +268,7 @@ pub fn Market.with_deep_purse(self, seat: Size) -> Market {
   }
 
   var auction = copy @auction
-  auction.rivals[seat].purse = @spent_by(:rival(seat)) + 999
+  auction.rivals[seat].purse = @spent_by(:rival(seat)) + deep_purse
   Market { auction, ledger: @ledger }
 }
 

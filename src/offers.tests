@@ -49,3 +49,23 @@ test "an auction is refused if the plan would win even against rich rivals" {
   expect find_overspend(Market(auction), [:pass, :buy, :buy]) is not none
   expect check(auction) fails :no_overspend
 }
+
+test "an auction is refused if anyone starts with more than a deep purse" {
+  var auction = small_auction()
+  auction.rivals[1].purse = 999
+  expect check(auction) succeeds
+
+  auction.rivals[1].purse = 1000
+  expect check(auction) fails :too_large
+  expect check(Auction { ..small_auction(), purse: 999 }) fails :grabbing_wins
+  expect check(Auction { ..small_auction(), purse: 1000 }) fails :too_large
+}
+
+test "an auction is refused if a deep purse couldn't pay for every crate" {
+  var auction = small_auction()
+  auction.crates.grow_to(39, :tuna)
+  expect check(auction) succeeds
+
+  auction.crates.push(:tuna)
+  expect check(auction) fails :too_large
+}
