@@ -1,16 +1,8 @@
 // Decides which auctions are fit to offer. Play starts from an Offer, which only `check` can make.
 import ./auction { Auction, Rival, deep_purse, opening_price }
 import ./market { Market, Move }
+import ./overspends { Overspend }
 import ./plans
-
-// The moment that a plan turns on. The cook let a rival have a crate that they needed and could pay
-// for, and later bought one that the same rival had too few coins left to contest.
-pub data Overspend {
-  seat: Size,
-  lure: Size,     // the position of the crate that the rival got
-  bargain: Size,  // the position of the crate that the cook got
-  wish: Int,      // what the rival would have bid on it, with the lure's price still in their purse
-}
 
 pub type Offer {
   pub readonly auction: Auction,
@@ -27,6 +19,9 @@ pub type Offer {
 
   claim not plans.grabbing_wins(Market(@auction))
 
+  // The overspend is one that the solution really brings about.
+  claim overspends.has_overspend(plans.outcome(Market(@auction), @solution), @overspend)
+
   // No plan would win if the rivals couldn't overspend.
   claim not plans.is_winnable(Market(with_deep_purses(@auction)))
 
@@ -39,7 +34,7 @@ pub fn check(take auction: Auction) -> Offer {
   start = Market(auction)
   if plans.shortcut_wins(start, :grab) { fail Flaw.grabbing_wins }
   solution = plans.find_plan(start) else fail Flaw.unaffordable
-  overspend = find_overspend(start, solution) else fail Flaw.no_overspend
+  overspend = overspends.find_overspend(plans.follow(start, solution)) else fail Flaw.no_overspend
   if not plans.is_only_plan(start, solution) { fail Flaw.several_plans }
   if plans.find_plan(Market(with_deep_purses(auction))) is not none { fail Flaw.no_overspend }
   Offer { auction, solution, overspend }
@@ -78,24 +73,4 @@ pub proof fn deep_purses_never_run_short(offer: Offer, market: Market, seat: Siz
   claim is_never_short(with_deep_purses(offer.auction), seat)
   claim is_never_short(market.with_deep_purse(seat).auction, seat)
   claim market.with_deep_purse(seat).rival_coins(seat) >= market.rival_coins(seat)
-}
-
-fn find_overspend(start: Market, plan: [Move]) -> Overspend? {
-  var market = start, lures = Map<Size, Size>()  // By seat, the latest crate given up to a rival.
-  for turn, move in plan {
-    if market.needs(market.fish_on_block()) and market.can_afford() {
-      match move {
-        :pass => if market.sale_if_passed().buyer is some(:rival(seat)) { lures[seat] = turn }
-        :buy => for seat, lure in lures {
-          coins_without_lure = market.rival_coins(seat) + market.ledger[lure].price
-          wish = min(market.wish(seat), min(coins_without_lure, opening_price))
-          if wish > market.cook_price() { return Overspend { seat, lure, bargain: turn, wish } }
-        }
-      }
-    }
-
-    market = try market.after(move)
-  }
-
-  none
 }

@@ -1,4 +1,4 @@
-import ./samples { rival, small_auction }
+import ./samples { after, rival, small_auction }
 
 test "a fair auction comes with its solution, and the overspend that it turns on" {
   offer = check(small_auction())
@@ -46,7 +46,7 @@ test "an auction is refused if the plan would win even against rich rivals" {
     list: [:cod, :crab],
   }
 
-  expect find_overspend(Market(auction), [:pass, :buy, :buy]) is not none
+  expect overspends.find_overspend(after(auction, [:pass, :buy, :buy])) is not none
   expect check(auction) fails :no_overspend
 }
 

@@ -22,6 +22,13 @@ pub spec fn is_forced(market: Market, moves: [Move]) -> Bool {
   }
 }
 
+// The market after the moves, as far as they can be made.
+pub spec fn outcome(market: Market, plan: [Move]) -> Market {
+  if plan.size == 0 or not market.has_crates() { return market }
+  next = market.after(plan[0]) else return market
+  outcome(next, plan[1..])
+}
+
 // Whether the cook fills the list by buying every needed fish that they can pay for.
 pub spec fn grabbing_wins(market: Market) -> Bool {
   decreases market.auction.crates.size - market.turn()
@@ -88,7 +95,11 @@ pub fn last_winnable_turn(market: Market) -> Size? {
 
 // Plays out a plan that the cook can pay for.
 pub fn follow(take market: Market, plan: [Move]) -> Market {
-  for move in plan {
+  claim result == outcome(old market, plan)
+
+  for at, move in plan {
+    invariant outcome(market, plan[at..]) == outcome(old market, plan)
+
     if not market.settle(move) { panic("the cook can pay for every move of the plan") }
   }
 

@@ -3,7 +3,7 @@
 import unicode
 import ./auction { Fish, Rival, Temper, opening_price }
 import ./market { Buyer, Market }
-import ./offers { Overspend }
+import ./overspends { Overspend }
 
 pub fn coins(amount: Int) -> Text { amount.with_noun("coin", "coins") }
 
