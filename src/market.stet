@@ -33,9 +33,17 @@ spec fn charge(sale: Sale, buyer: Buyer) -> Int {
   if sale.buyer == buyer { sale.price } else { 0 }
 }
 
+pub spec fn move_of(sale: Sale) -> Move {
+  if sale.buyer == :cook { :buy } else { :pass }
+}
+
 pub spec fn paid(ledger: [Sale], buyer: Buyer) -> Int { ledger.sum(sale => charge(sale, buyer)) }
 
-pub fn Market.new(take auction: Auction) -> Market { Market { auction, ledger: [] } }
+pub fn Market.new(take auction: Auction) -> Market {
+  claim result.auction == old auction and result.ledger.is_empty()
+
+  Market { auction, ledger: [] }
+}
 
 // The position of the crate that's on the block, which is also how many have been settled.
 pub fn Market.turn(self) -> Size { @ledger.size }
@@ -52,10 +60,16 @@ pub fn Market.spent_by(self, buyer: Buyer) -> Int {
   @ledger.sum(sale => if sale.buyer == buyer { sale.price } else { 0 })
 }
 
-pub fn Market.cook_coins(self) -> Int { @auction.purse - @spent_by(:cook) }
+pub fn Market.cook_coins(self) -> Int {
+  claim result == @auction.purse - paid(@ledger, :cook)
+
+  @auction.purse - @spent_by(:cook)
+}
 
 pub fn Market.rival_coins(self, seat: Size) -> Int {
   require seat < @auction.rivals.size
+
+  claim result == habits.coins_left(@auction, @ledger, seat)
 
   @auction.rivals[seat].purse - @spent_by(:rival(seat))
 }
@@ -233,6 +247,18 @@ pub fn Market.settle(edit self, move: Move) -> Bool {
 pub fn Market.after(self, move: Move) -> Market? {
   require @has_crates()
 
+  claim (result is not none) == (move == :pass or @cook_price() <= @cook_coins())
+  claim if result is some(settled) {
+    passed = @sale_if_passed()
+    sale = if move == :pass {
+      passed
+    } else {
+      Sale { ..passed, buyer: :cook, price: @cook_price() }
+    }
+
+    settled.auction == @auction and settled.ledger == @ledger + [sale]
+  }
+
   var next = copy self
   if next.settle(move) { next } else { none }
 }
@@ -250,9 +276,19 @@ pub fn Market.rewind(edit self, turn: Size) {
 pub fn Market.as_of(self, turn: Size) -> Market {
   require turn <= @turn()
 
+  claim result.auction == @auction and result.ledger == @ledger[..turn]
+
   var earlier = copy self
   earlier.rewind(turn)
   earlier
+}
+
+// Whether every line of the ledger is what the cook's move led to, in an auction that wasn't over.
+// This isn't one of Market's own claims, since it needn't hold after `with_deep_purse`.
+pub spec fn Market.is_fairly_played(self) -> Bool {
+  every at, sale in @ledger {
+    @as_of(at).status() == :playing and @as_of(at).after(move_of(sale)) == @as_of(at + 1)
+  }
 }
 
 // The same market, except that one rival now holds 999 coins. The sales so far stand as they are.

@@ -29,6 +29,14 @@ pub spec fn outcome(market: Market, plan: [Move]) -> Market {
   outcome(next, plan[1..])
 }
 
+// The market after a line of moves, which stops at the auction's end or at a move that can't be
+// made.
+pub spec fn after_line(market: Market, moves: [Move]) -> Market {
+  if moves.size == 0 or market.status() != :playing { return market }
+  next = market.after(moves[0]) else return market
+  after_line(next, moves[1..])
+}
+
 // Whether the cook fills the list by buying every needed fish that they can pay for.
 pub spec fn grabbing_wins(market: Market) -> Bool {
   decreases market.auction.crates.size - market.turn()

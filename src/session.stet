@@ -41,8 +41,14 @@ const help = """
   """
 
 pub type Session { number: Number, offer: Offer, market: Market }
+  // The player is in the auction that was checked, and every sale in it has followed the rules.
+  claim @market.auction == @offer.auction
+  claim @market.is_fairly_played()
 
 pub fn Session.new(number: Number) -> Session {
+  claim result.number == number and result.offer == generator.offer(number)
+  claim result.market.ledger.is_empty()
+
   offer = generator.offer(number)
   Session { number, market: Market(offer.auction), offer }
 }
@@ -52,9 +58,25 @@ pub fn Session.overview(self) -> Text {
   "{title}\n{screen.board(@market)}\n\n{@prompt()}"
 }
 
+spec fn Session.has_moved(self, before: Session, market: Market) -> Bool {
+  @number == before.number and @offer == before.offer and @market == market
+}
+
 // Returns the answer to a command, or none if the player is leaving.
 pub fn Session.respond(edit self, command: Command) -> Text? {
   claim if command == :hint { self == old self }
+  claim (result is none) == (command == :quit)
+
+  // Each command does this to the session, and nothing else.
+  spec sold = (old self).market.turn()
+  claim match command {
+    :moves(moves) => @has_moved(old self, plans.after_line(old @market, moves))
+    :undo if sold > 0 => @has_moved(old self, (old @market).as_of(sold - 1))
+    :rewind(crate) if 1 <= crate <= sold => @has_moved(old self, (old @market).as_of(crate - 1))
+    :next if old @number < Int.max_value() => self == Session(old @number + 1)
+    :auction(number) => self == Session(number)
+    else => self == old self
+  }
 
   match command {
     :moves(moves) => @play(moves)
@@ -78,8 +100,14 @@ fn Session.open(edit self, number: Number) -> Text {
 
 // Stops at a move that can't be made, since the rest were planned to follow it.
 fn Session.play(edit self, moves: [Move]) -> Text {
+  claim @has_moved(old self, plans.after_line(old @market, moves))
+
   var report = ""
-  for move in moves {
+  for at, move in moves {
+    invariant @number == old @number and @offer == old @offer
+    invariant @market.auction == @offer.auction and @market.is_fairly_played()
+    invariant plans.after_line(@market, moves[at..]) == plans.after_line(old @market, moves)
+
     if @market.status() != :playing {
       report.add("There's nothing more to decide.\n")
       break
