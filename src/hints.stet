@@ -3,7 +3,7 @@ import ./market { Market, Move }
 import ./plans
 
 // Whether the plan would fail if this one rival had 999 coins, from the crate on the block onward.
-spec fn purse_matters(market: Market, plan: [Move], seat: Size) -> Bool {
+pub spec fn purse_matters(market: Market, plan: [Move], seat: Size) -> Bool {
   seat < market.auction.rivals.size and not plans.is_winning(market.with_deep_purse(seat), plan)
 }
 

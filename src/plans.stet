@@ -15,6 +15,13 @@ pub spec fn is_winnable(market: Market) -> Bool {
   any plan: List<Move> { is_winning(market, plan) }
 }
 
+// Whether the cook could still win when this crate came up, and never since.
+pub spec fn slipped_away_at(market: Market, turn: Size) -> Bool {
+  turn < market.turn()
+    and is_winnable(market.as_of(turn))
+    and every later in turn + 1..=market.turn() { not is_winnable(market.as_of(later)) }
+}
+
 // Whether every plan that wins begins with these moves.
 pub spec fn is_forced(market: Market, moves: [Move]) -> Bool {
   every plan: List<Move> {

@@ -65,6 +65,7 @@ spec fn Session.has_moved(self, before: Session, market: Market) -> Bool {
 // Returns the answer to a command, or none if the player is leaving.
 pub fn Session.respond(edit self, command: Command) -> Text? {
   claim if command == :hint { self == old self }
+  claim if command == :hint { result is some(text) and @is_true_hint(text) }
   claim (result is none) == (command == :quit)
 
   // Each command does this to the session, and nothing else.
@@ -135,11 +136,34 @@ fn Session.rewind(edit self, crate: Int) -> Text {
   "Back to crate {crate}.\n\n{@prompt()}"
 }
 
+// Whether a hint tells the truth, in the very words that the player reads.
+spec fn Session.is_true_hint(self, text: Str) -> Bool {
+  if @market.status() == :won { return text == @prompt() }
+  if not plans.is_winnable(@market) {
+    return any crate in 1..=@market.turn() {
+      plans.slipped_away_at(@market, crate - 1)
+        and text
+          == "No plan wins from here. It slipped away at crate {crate}, so type: rewind {crate}"
+    }
+  }
+
+  plan = plans.find_plan(@market) else return false
+  seat = hints.rival_to_watch(@market, plan, @offer.overspend.seat)
+    else return text == "You can still win from here."
+  hints.purse_matters(@market, plan, seat)
+    and text == "You can still win from here. Watch {@market.auction.rivals[seat].name}'s purse."
+}
+
 fn Session.hint(self) -> Text {
+  claim @is_true_hint(result)
+
   if @market.status() == :won { return @prompt() }
   turn = plans.last_winnable_turn(@market) else panic("every offer can be won")
+  prove @market.as_of(@market.turn()) == @market
+  prove (turn == @market.turn()) == plans.is_winnable(@market)
   if turn < @market.turn() {
-    return "No plan wins from here. It slipped away at crate {turn + 1}, so type: rewind {turn + 1}"
+    crate = turn + 1
+    return "No plan wins from here. It slipped away at crate {crate}, so type: rewind {crate}"
   }
 
   plan = plans.find_plan(@market) else panic("this turn is winnable")
@@ -162,4 +186,14 @@ fn Session.prompt(self) -> Text {
     Your list is complete, with {screen.coins(@market.cook_coins())} to spare. Dinner is served!
     Type next for another auction.
     """
+}
+
+// A player who does what a losing hint says can win again.
+pub fn rewinding_rescues(take game: Session, crate: Int) -> ProofOnly<Bool> {
+  proved require crate >= 1 and plans.slipped_away_at(game.market, crate - 1)
+
+  claim result
+
+  _ = game.respond(:rewind(crate))
+  proof_only(plans.is_winnable(game.market))
 }
