@@ -77,3 +77,13 @@ pub fn find_overspend(market: Market) -> Overspend? {
 
   none
 }
+
+// "So they couldn't bid" is no tall tale. The rival was short of that bid, would have had it but
+// for the lure, and would then have made the cook pay more.
+pub proof fn lure_left_them_short(market: Market, moment: Overspend) {
+  require market.is_fairly_played(), has_overspend(market, moment)
+
+  spec coins = market.as_of(moment.bargain).rival_coins(moment.seat)
+  claim coins < moment.wish <= coins + market.ledger[moment.lure].price
+  claim market.ledger[moment.bargain].price < moment.wish
+}

@@ -146,3 +146,32 @@ pub fn shortcut_wins(market: Market, shortcut: Shortcut) -> Bool {
   next = market.after(if is_buying { :buy } else { :pass }) else panic("the move is affordable")
   shortcut_wins(next, shortcut)
 }
+
+// The moves that led to this market are a plan that wins, and no fewer of them would.
+proof fn moves_made_win(ending: Market, turn: Size) {
+  require ending.is_fairly_played(), ending.status() == :won, turn <= ending.turn()
+  decreases ending.turn() - turn
+
+  spec moves = ending.ledger.map(sale => market.move_of(sale))
+  claim is_winning(ending.as_of(turn), moves[turn..])
+  claim outcome(ending.as_of(turn), moves[turn..]) == ending
+  claim every cut in turn..ending.turn() { not is_winning(ending.as_of(turn), moves[turn..cut]) }
+
+  if turn < ending.turn() {
+    moves_made_win(ending, turn + 1)
+  } else {
+    prove ending.as_of(turn) == ending
+  }
+}
+
+// If only one plan wins, then whoever has won ends up just where that plan does.
+pub proof fn every_win_is_the_solution(ending: Market, solution: [Move]) {
+  require ending.is_fairly_played(), ending.status() == :won
+  require is_winning(Market(ending.auction), solution), is_forced(Market(ending.auction), solution)
+
+  claim ending == outcome(Market(ending.auction), solution)
+
+  moves_made_win(ending, 0)
+  prove ending.as_of(0) == Market(ending.auction)
+  prove solution == ending.ledger.map(sale => market.move_of(sale))
+}

@@ -68,11 +68,20 @@ fn Model.would_take(self, bidder: Bidder, called: Int) -> Bool {
   called <= limit
 }
 
-// The model after the next crate has gone, or none if the cook wants it and can't pay.
-pub fn Model.sell(self, cook_wants_it: Bool) -> Model? {
+fn Model.stopping_price(self) -> Int {
   var called = 25
   while called > 1 and not @bidders.any(bidder => @would_take(bidder, called)) { called -= 1 }
+  called
+}
 
+fn Model.taker(self) -> Size? {
+  called = @stopping_price()
+  @bidders.find_where(bidder => @would_take(bidder, called))
+}
+
+// The model after the next crate has gone, or none if the cook wants it and can't pay.
+pub fn Model.sell(self, cook_wants_it: Bool) -> Model? {
+  called = @stopping_price()
   var next = copy self
   for seat, bidder in @bidders {
     if @would_take(bidder, 1) { next.bidders[seat].denied += 1 }
@@ -84,7 +93,7 @@ pub fn Model.sell(self, cook_wants_it: Bool) -> Model? {
     next.crates_bought += 1
     next.missing.retain(fish => fish != @fish[@sales.size])
     next.sales.push("You {called}")
-  } else if @bidders.find_where(bidder => @would_take(bidder, called)) is some(seat) {
+  } else if @taker() is some(seat) {
     next.bidders[seat].coins -= called
     next.bidders[seat].denied = 0
     next.sales.push("{@bidders[seat].name} {called}")
@@ -136,6 +145,32 @@ pub fn Model.rival_to_watch(self, plan: Str, first_choice: Str) -> Text? {
   }
 
   named
+}
+
+// The rival who overspent on the way to a win, and the two lines that say so. It gives each lured
+// rival their coins back, and sees whether the price would have stopped any higher.
+pub fn Model.explain_win(self, plan: Str) -> (Text, Text) {
+  var model = copy self, lures = Map<Size, (Int, Int)>()  // By seat, a crate and its price.
+  for at, letter in plan.bytes {
+    price = model.stopping_price()
+    is_chance = model.missing.has(@fish[at]) and price <= model.coins
+    if is_chance and letter == 'p' and model.taker() is some(seat) { lures[seat] = (at + 1, price) }
+    for seat, (lure, lure_price) in lures {
+      var refunded = copy model
+      refunded.bidders[seat].coins += lure_price
+      bid = refunded.stopping_price()
+      if is_chance and letter == 'b' and bid > price {
+        name = @bidders[seat].name
+        cause = "You let {name} have crate {lure} at {lure_price}."
+        effect = "So {name} couldn't bid {bid} on crate {at + 1}, which you got for {price}."
+        return (name, "{cause}\n{effect}")
+      }
+    }
+
+    model = model.sell(letter == 'b') else panic("the cook can pay for the plan")
+  }
+
+  panic("somebody overspends")
 }
 
 fn Model.is_won_by(self, plan: Str) -> Bool {

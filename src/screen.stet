@@ -193,6 +193,8 @@ pub fn last_sale(market: Market) -> Text {
 
 // Tells a winner why their plan worked.
 pub fn overspend(market: Market, moment: Overspend) -> Text {
+  proved require market.is_fairly_played() and overspends.has_overspend(market, moment)
+
   name = market.auction.rivals[moment.seat].name
   lure = "crate {moment.lure + 1} at {market.ledger[moment.lure].price}"
   bargain = "crate {moment.bargain + 1}, which you got for {market.ledger[moment.bargain].price}"

@@ -181,6 +181,7 @@ fn Session.prompt(self) -> Text {
 
   // An offer has only one plan that wins, so its overspend is the one that the player brought
   // about.
+  proof plans.every_win_is_the_solution(@market, @offer.solution)
   """
     {screen.overspend(@market, @offer.overspend)}
     Your list is complete, with {screen.coins(@market.cook_coins())} to spare. Dinner is served!

@@ -28,6 +28,16 @@ fn compare_all_hints(edit game: Session, model: Model, first_choice: Str, last_c
 test "wherever the player stands, a hint names a rival who matters, or the crate that lost it" {
   set_time_limit(120s)
   var game = Session(each(1..=17))
-  first_choice = game.offer.auction.rivals[game.offer.overspend.seat].name
-  compare_all_hints(edit game, read_board(screen.board(game.market)), first_choice, last_chance: 0)
+  model = read_board(screen.board(game.market))
+  (first_choice, _) = model.explain_win(model.winning_plans()[0])
+  compare_all_hints(edit game, model, first_choice, last_chance: 0)
+}
+
+test "a winner is told of the overspend that the model finds" {
+  set_time_limit(120s)
+  var game = Session(each(1..=17))
+  model = read_board(screen.board(game.market))
+  (_, explanation) = model.explain_win(model.winning_plans()[0])
+  answer = game.respond(:moves(game.offer.solution)) else panic("a win doesn't end the game")
+  expect answer.contains("\n\n{explanation}\nYour list is complete")
 }
