@@ -28,11 +28,24 @@ pub table level_of(number: Number) -> Level {
 
 const names: List<Text> = ["Marta", "Otto", "Ines", "Bram", "Yuki", "Dara", "Pavel", "Nell", "Kofi"]
 
+// An old salt's auction is the rarest, at about one attempt in 10,000. The chance that a number
+// needs this many is then below 1 in 10^40, and there are fewer than 10^19 numbers. So running out
+// means that a change has made a level's demands too hard to meet.
+const max_attempts = 1_000_000
+
 pub fn offer(number: Number) -> Offer {
+  claim terminates
+
+  search(number, max_attempts) else panic("every level has auctions that are fit to offer")
+}
+
+fn search(number: Number, attempts: Size) -> Offer? {
   var rng = random.new(number)
-  loop {
+  for _ in 0..attempts {
     if attempt(edit rng, number) is some(found) { return found }
   }
+
+  none
 }
 
 fn attempt(edit rng: random.Rng, number: Number) -> Offer? {
@@ -94,6 +107,8 @@ fn is_wanted(auction: Auction, fish: Fish) -> Bool {
 fn least_purse(take auction: Auction) -> Int? {
   var least: Int? = none
   loop {
+    decreases auction.purse
+
     start = Market(copy auction)
     plan = plans.find_plan(start) else return least
     bill = plans.follow(start, plan).spent_by(:cook)

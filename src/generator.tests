@@ -41,3 +41,13 @@ test "the least purse is the bill of the cheapest plan" {
   expect plans.find_plan(Market(Auction { ..auction, purse: least })) is not none
   expect least_purse(Auction { ..auction, purse: least - 1 }) is none
 }
+
+test "the search gives up after its last attempt, and no sooner" {
+  expect search(9, attempts: 2) is none
+  expect search(9, attempts: 3) == offer(9)
+}
+
+test "every level is found far within the limit on attempts" {
+  set_time_limit(120s)
+  expect search(each(1..=17), max_attempts / 50) is not none
+}

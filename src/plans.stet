@@ -67,6 +67,8 @@ pub fn wins(market: Market, plan: [Move]) -> Bool {
 
 // Returns a plan that wins, or none if there isn't one. It ends with the purchase that wins.
 pub fn find_plan(market: Market) -> List<Move>? {
+  decreases (market.auction.crates.size - market.turn(), 1)
+
   claim if result is some(found) { is_winning(market, found) }
   claim if result is none {
     every plan: List<Move> { not is_winning(market, plan) }
@@ -81,6 +83,7 @@ pub fn find_plan(market: Market) -> List<Move>? {
 
 fn find_plan_from(market: Market, move: Move) -> List<Move>? {
   require market.status() == :playing
+  decreases (market.auction.crates.size - market.turn(), 0)
 
   claim if result is some(found) { is_winning(market, found) }
   claim if result is none {
@@ -138,6 +141,8 @@ pub type Shortcut =
   | wait  // buy each needed fish from its last crate
 
 pub fn shortcut_wins(market: Market, shortcut: Shortcut) -> Bool {
+  decreases market.auction.crates.size - market.turn()
+
   claim if shortcut == :grab { result == grabbing_wins(market) }
 
   if market.status() != :playing { return market.status() == :won }

@@ -64,6 +64,7 @@ spec fn Session.has_moved(self, before: Session, market: Market) -> Bool {
 
 // Returns the answer to a command, or none if the player is leaving.
 pub fn Session.respond(edit self, command: Command) -> Text? {
+  claim terminates
   claim if command == :hint { self == old self }
   claim if command == :hint { result is some(text) and @is_true_hint(text) }
   claim (result is none) == (command == :quit)
