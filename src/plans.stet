@@ -31,6 +31,8 @@ pub spec fn is_forced(market: Market, moves: [Move]) -> Bool {
 
 // The market after the moves, as far as they can be made.
 pub spec fn outcome(market: Market, plan: [Move]) -> Market {
+  claim result.auction == market.auction
+
   if plan.size == 0 or not market.has_crates() { return market }
   next = market.after(plan[0]) else return market
   outcome(next, plan[1..])

@@ -64,7 +64,17 @@ spec fn Session.has_moved(self, before: Session, market: Market) -> Bool {
 
 // Returns the answer to a command, or none if the player is leaving.
 pub fn Session.respond(edit self, command: Command) -> Text? {
+  // Every command is answered. Only generating another auction can panic, and the recursions go no
+  // deeper than there are crates.
   claim terminates
+  claim never panics except [
+    generator.offer,
+    generator.least_purse,
+    generator.real_choices,
+    plans.follow,
+    "deep recursion",
+  ]
+
   claim if command == :hint { self == old self }
   claim if command == :hint { result is some(text) and @is_true_hint(text) }
   claim (result is none) == (command == :quit)
@@ -159,6 +169,8 @@ fn Session.hint(self) -> Text {
   claim @is_true_hint(result)
 
   if @market.status() == :won { return @prompt() }
+  prove @market.as_of(0) == Market(@offer.auction)
+  prove plans.is_winnable(@market.as_of(0))
   turn = plans.last_winnable_turn(@market) else panic("every offer can be won")
   prove @market.as_of(@market.turn()) == @market
   prove (turn == @market.turn()) == plans.is_winnable(@market)
