@@ -33,13 +33,26 @@ const names: List<Text> = ["Marta", "Otto", "Ines", "Bram", "Yuki", "Dara", "Pav
 // means that a change has made a level's demands too hard to meet.
 const max_attempts = 1_000_000
 
+// Whether the solution is beyond a player who waits for the last crates, or ignores the tempers.
+spec fn takes_thought(found: Offer) -> Bool {
+  auction = found.auction
+  calm = auction.rivals.map(rival => Rival { ..rival, temper: :steady })
+  not plans.waiting_wins(Market(auction))
+    and if auction.rivals.any(rival => rival.temper != :steady) {
+      not plans.is_winning(Market(Auction { ..auction, rivals: calm }), found.solution)
+    }
+}
+
 pub fn offer(number: Number) -> Offer {
   claim terminates
+  claim takes_thought(result)
 
   search(number, max_attempts) else panic("every level has auctions that are fit to offer")
 }
 
 fn search(number: Number, attempts: Size) -> Offer? {
+  claim if result is some(found) { takes_thought(found) }
+
   var rng = random.new(number)
   for _ in 0..attempts {
     if attempt(edit rng, number) is some(found) { return found }
@@ -119,6 +132,8 @@ fn least_purse(take auction: Auction) -> Int? {
 
 // Turns down auctions that are fair but dull.
 fn is_interesting(found: Offer, level: Level) -> Bool {
+  claim if result { takes_thought(found) }
+
   auction = found.auction
   has_feint = found.solution.count(move => move == :buy) > auction.list.size
   if level.feint and not has_feint { return false }

@@ -51,6 +51,9 @@ test "an offered auction plays as printed, has one winning plan, and needs an ov
   expect compare_all_plays(start, model)
   expect model.winning_plans() == [letters(offer.solution)]
   expect not model.grabbing_wins()
+  expect not model.waiting_wins()
+  expect offer.auction.rivals.all(rival => rival.temper == :steady)
+    or not model.without_tempers().winning_plans().has(letters(offer.solution))
   expect model.with_rich_rivals().winning_plans().is_empty()
 }
 
@@ -82,6 +85,7 @@ test "any auction plays as printed, offered or not" (
   model = read_board(screen.board(start))
   _ = compare_all_plays(start, model)
   expect plans.shortcut_wins(start, :grab) == model.grabbing_wins()
+  expect plans.shortcut_wins(start, :wait) == model.waiting_wins()
   if plans.find_plan(start) is some(plan) {
     expect plans.is_only_plan(start, plan) == (model.winning_plans().size == 1)
   }

@@ -58,6 +58,18 @@ pub spec fn grabbing_wins(market: Market) -> Bool {
   market.after(:pass) is some(next) and grabbing_wins(next)
 }
 
+// Whether the cook fills the list by buying each needed fish from its last crate, and nothing else.
+pub spec fn waiting_wins(market: Market) -> Bool {
+  decreases market.auction.crates.size - market.turn()
+
+  if market.status() != :playing { return market.status() == :won }
+  fish = market.fish_on_block()
+  is_last_chance = market.needs(fish) and not market.auction.crates[market.turn() + 1..].has(fish)
+  if is_last_chance and market.after(:buy) is some(next) { return waiting_wins(next) }
+
+  market.after(:pass) is some(next) and waiting_wins(next)
+}
+
 pub fn wins(market: Market, plan: [Move]) -> Bool {
   claim result == is_winning(market, plan)
 
@@ -146,6 +158,7 @@ pub fn shortcut_wins(market: Market, shortcut: Shortcut) -> Bool {
   decreases market.auction.crates.size - market.turn()
 
   claim if shortcut == :grab { result == grabbing_wins(market) }
+  claim if shortcut == :wait { result == waiting_wins(market) }
 
   if market.status() != :playing { return market.status() == :won }
   is_due = shortcut == :grab or market.is_last_of_its_fish()

@@ -125,6 +125,17 @@ pub fn Model.grabbing_wins(self) -> Bool {
   next.grabbing_wins()
 }
 
+pub fn Model.waiting_wins(self) -> Bool {
+  if @is_over() { return @missing.is_empty() }
+  fish = @fish[@sales.size]
+  is_buying = @missing.has(fish) and @fish.find_last_where(other => other == fish) == @sales.size
+  @sell(is_buying) is some(next) and next.waiting_wins()
+}
+
+pub fn Model.without_tempers(self) -> Model {
+  Model { ..self, bidders: @bidders.map(bidder => Bidder { ..bidder, temper: "steady:" }) }
+}
+
 // The same auction, if the rivals never ran short.
 pub fn Model.with_rich_rivals(self) -> Model {
   Model { ..self, bidders: @bidders.map(bidder => Bidder { ..bidder, coins: 1_000_000 }) }
