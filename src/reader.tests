@@ -191,3 +191,60 @@ fn Model.is_won_by(self, plan: Str) -> Bool {
 }
 
 pub fn Model.purses(self) -> List<Int> { [@coins] + @bidders.map(bidder => bidder.coins) }
+
+// The first price at which a rival would take the crate on the block, or 0 if there's none.
+fn Model.bid_of(self, bidder: Bidder) -> Int {
+  for called in reverse 1..=25 {
+    if @would_take(bidder, called) { return called }
+  }
+
+  0
+}
+
+// Checks what's printed about the crate on the block, or about an auction that has ended.
+pub fn Model.check_prompt(self, prompt: Str) {
+  at = @sales.size
+  if @missing.is_empty() {
+    expect prompt.contains("Your list is complete, with {@coins} coin")
+    return
+  }
+
+  if @missing.first_where(fish => not @fish[at..].has(fish)) is some(gone) {
+    expect prompt.starts_with("The last {gone} has gone")
+    return
+  }
+
+  lines = prompt.lines()
+  expect lines[0].starts_with("Crate {at + 1} of {@fish.size}: {@fish[at]}")
+  expect lines[0].contains("on your list") == @missing.has(@fish[at])
+  for seat, bidder in @bidders {
+    words = lines[seat + 1].words().map(word => word.trim_chars(","))
+    expect (words[0], words[1].to_int()) == (bidder.name, bidder.coins)
+    expect (if words[3] == "bids" { words[4].to_int() } else { 0 }) == @bid_of(bidder)
+  }
+
+  price = @stopping_price()
+  taker = @taker().map(seat => "{@bidders[seat].name} reaches for it.") else "Nobody stirs."
+  expect prompt.contains(" {price}!\n{taker} You have {@coins} coin")
+  expect prompt.contains("Buy at {price}, or pass?") == (price <= @coins)
+}
+
+// Checks a printed ledger, given the model at the start and after each sale.
+pub fn check_ledger(ledger: Str, history: [Model]) {
+  rows = ledger.lines()[2..].map(line => line.words().list().join(" "))
+  expect rows.size == history.size
+  for crate, model in history {
+    purses = model.purses().map(coins => "{coins}").join(" ")
+    if model.sales.last() is some(sale) {
+      expect rows[crate]
+        == "{crate} {model.fish[crate - 1]} {sale.replace("nobody 0", "nobody -")} {purses}"
+    } else {
+      expect rows[crate] == purses
+    }
+  }
+}
+
+// Whether the cook has all that they need, or can't get it because a fish has sold out.
+pub fn Model.is_decided(self) -> Bool {
+  @missing.is_empty() or @missing.any(fish => not @fish[@sales.size..].has(fish))
+}

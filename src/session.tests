@@ -1,4 +1,4 @@
-import ./reader { Model, read_board }
+import ./reader { Model, check_ledger, read_board }
 
 // Asks for a hint at every position that play can reach, and compares it with the model's.
 // `last_chance` is the latest crate before this one from which the model could win.
@@ -40,4 +40,58 @@ test "a winner is told of the overspend that the model finds" {
   (_, explanation) = model.explain_win(model.winning_plans()[0])
   answer = game.respond(:moves(game.offer.solution)) else panic("a win doesn't end the game")
   expect answer.contains("\n\n{explanation}\nYour list is complete")
+}
+
+type Crate = Int where -1 <= it <= 11
+type Step = moves(List<Move>) | solve | undo | rewind(Crate) | hint | board | reopen
+type Steps = List<Step> where it.size <= 20
+
+fn answer(edit game: Session, line: Str) -> Text {
+  game.respond(commands.parse(line)) else panic("only quit ends the game")
+}
+
+// Types the moves, and adds to the history those that the model can make.
+fn type_moves(edit game: Session, edit history: List<Model>, moves: [Move]) {
+  _ = answer(edit game, moves.map(move => move.name).join(" "))
+  for move in moves {
+    model = history[history.size - 1]
+    if model.is_decided() { return }
+    next = model.sell(move == :buy) else return
+    history.push(next)
+  }
+}
+
+// Auction 9 is the quickest to generate, and auction 12 has all four tempers.
+test "whatever is typed, the block and the ledger show what the model has" (steps: Steps) {
+  set_time_limit(120s)
+  number = each(9, 12)
+  start = Session(number)
+  var game = copy start, history: List<Model> = [read_board(screen.board(game.market))]
+  for step in steps {
+    match step {
+      :moves(moves) => type_moves(edit game, edit history, moves)
+      :solve => type_moves(
+        edit game,
+        edit history,
+        start.offer.solution[min(history.size - 1, start.offer.solution.size)..],
+      )
+      :undo => {
+        _ = answer(edit game, "undo")
+        if history.size > 1 { history.truncate(history.size - 1) }
+      }
+      :rewind(crate) => {
+        _ = answer(edit game, "rewind {crate}")
+        if crate >= 1 { history.truncate(crate) }
+      }
+      :hint => _ = answer(edit game, "hint")
+      :board => expect answer(edit game, "board").contains(screen.board(start.market))
+      :reopen => {
+        expect answer(edit game, "auction {number}") == start.overview()
+        history.truncate(1)
+      }
+    }
+
+    history[history.size - 1].check_prompt(answer(edit game, ""))
+    check_ledger(answer(edit game, "ledger"), history)
+  }
 }
