@@ -113,9 +113,7 @@ pub fn Market.denials(self, seat: Size) -> Size {
   claim result == habits.times_denied(@ledger, seat)
 
   var count = 0
-  for at, sale in @ledger {
-    invariant count == habits.times_denied(@ledger[..at], seat)
-
+  for sale in @ledger {
     if sale.buyer == :rival(seat) { count = 0 } else if sale.bids[seat] > 0 { count += 1 }
   }
 

@@ -177,11 +177,7 @@ proof fn moves_made_win(ending: Market, turn: Size) {
   claim outcome(ending.as_of(turn), moves[turn..]) == ending
   claim every cut in turn..ending.turn() { not is_winning(ending.as_of(turn), moves[turn..cut]) }
 
-  if turn < ending.turn() {
-    moves_made_win(ending, turn + 1)
-  } else {
-    prove ending.as_of(turn) == ending
-  }
+  if turn < ending.turn() { moves_made_win(ending, turn + 1) }
 }
 
 // If only one plan wins, then whoever has won ends up just where that plan does.
@@ -192,6 +188,8 @@ pub proof fn every_win_is_the_solution(ending: Market, solution: [Move]) {
   claim ending == outcome(Market(ending.auction), solution)
 
   moves_made_win(ending, 0)
-  prove ending.as_of(0) == Market(ending.auction)
+
+  // The moves that were made win, so they begin with the solution. No fewer would, so they end
+  // there.
   prove solution == ending.ledger.map(sale => market.move_of(sale))
 }

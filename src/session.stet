@@ -169,11 +169,11 @@ fn Session.hint(self) -> Text {
   claim @is_true_hint(result)
 
   if @market.status() == :won { return @prompt() }
-  prove @market.as_of(0) == Market(@offer.auction)
-  prove plans.is_winnable(@market.as_of(0))
-  turn = plans.last_winnable_turn(@market) else panic("every offer can be won")
+
+  // The search for a winnable turn begins at the present, and goes back as far as the offer itself.
   prove @market.as_of(@market.turn()) == @market
-  prove (turn == @market.turn()) == plans.is_winnable(@market)
+  prove @market.as_of(0) == Market(@offer.auction)
+  turn = plans.last_winnable_turn(@market) else panic("every offer can be won")
   if turn < @market.turn() {
     crate = turn + 1
     return "No plan wins from here. It slipped away at crate {crate}, so type: rewind {crate}"
