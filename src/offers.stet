@@ -19,8 +19,13 @@ pub type Offer {
 
   claim not plans.grabbing_wins(Market(@auction))
 
-  // The overspend is one that the solution really brings about.
+  // The overspend is one that the solution really brings about, and none pays off sooner.
   claim overspends.has_overspend(plans.outcome(Market(@auction), @solution), @overspend)
+  claim every other: Overspend {
+    if overspends.has_overspend(plans.outcome(Market(@auction), @solution), other) {
+      @overspend.bargain <= other.bargain
+    }
+  }
 
   // No plan would win if the rivals couldn't overspend.
   claim not plans.is_winnable(Market(with_deep_purses(@auction)))
