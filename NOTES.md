@@ -30,6 +30,13 @@
 - While the cook can still win, a hint names the rival from the lines that explain the win, if their
   purse matters. Otherwise it names whoever has the most coins now among those whose purses matter,
   and a tie goes to the one who is listed first. If no purse matters, it names nobody.
+- The lines that explain a win name the first needed crate that the cook got cheaper because of a lure.
+  A rival's lure is the latest crate that the cook needed, could pay for and let them have. If two
+  rivals ran short at that crate, it's the one who was first given a lure.
+- Nobody starts an auction with more than 999 coins, and it has at most 39 crates, so 999 coins never
+  run short.
+- If a million attempts give no auction for a number, the game stops with a panic. No number is known
+  or expected to do that.
 - A hint depends only on where the player stands, so rewinding brings back the earlier hint.
 - Passing is never automatic, even on a crate that the cook can't pay for, so that a line of moves
   always has one for each crate.

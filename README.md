@@ -33,24 +33,51 @@ has the full rules, and `quit` leaves.
 Auctions are generated from their numbers. An Old salt's can take a second or two to find.
 
 ## What's proved
+Sales
+- Every bid is exactly what the rival's habits give: their usual price, moved by their temper, and cut
+  to their coins and to 25. `src/habits.stet` states those rules apart from the code that bids.
 - Nobody spends more than their purse, and only a crate's buyer pays for it.
 - A crate goes to at most one buyer. If you pass, that's the first rival with the highest bid. If you
   buy, you pay that bid, or 1 if there's none, and you're refused only if you can't pay.
-- Rewinding brings back exactly the earlier ledger, from which every purse and bid is worked out.
-- The search behind the hints finds a winning plan whenever there is one, and the latest crate from
-  which you could win.
-- The rival who is chosen for a hint has a purse that matters: if they alone had 999 coins from here
-  on, your remaining winning moves would fail. Nobody is chosen only when no purse matters. It's the
-  hint's first choice while their purse matters, and otherwise the first of the richest whose purses do.
-- Asking for a hint changes nothing in the auction.
-- Every auction is checked before it's offered. One that passes can be won, by just one plan. Grabbing
-  each needed fish at the first chance loses it, and so would every plan if each rival had 999 coins.
+
+Commands
+- You're always in an auction that was checked, and every sale in your ledger followed those rules.
+- A line of moves is made in order, and stops at the end of the auction or at a crate you can't pay for.
+- `undo` goes back one crate, and `rewind N` to crate N if it has gone. Each brings back exactly the
+  earlier ledger, from which every purse and bid is worked out.
+- `next` and `auction N` open that auction at its start. No other command changes anything, not even a hint.
+- Every command ends. None panics, except in generating an auction, or if the stack runs out.
+
+Hints and wins
+- Until you've won, a hint says that you can still win exactly when you can. If you can't, the crate
+  that it names is the last from which you could, and rewinding to it makes the auction winnable again.
+- The rival whom a hint names has a purse that matters: if they alone had 999 coins from here on, your
+  remaining winning moves would fail. Nobody is named only when no purse matters. It's the rival who
+  overspends in the solution while their purse matters, and otherwise the first of the richest whose
+  purses do.
+- The overspend that explains your win is in your own ledger. You gave the rival a crate that you needed
+  and could pay for, and the last such crate left them short of a bid that would have raised the price of
+  a needed one that you bought. The earliest such purchase is the one that's picked.
+- In an offered auction, a rival who is imagined with 999 coins never runs short, and is no poorer for it.
+
+## What's checked at run time
+Each auction is checked before it's offered, and the generator tries another if it fails. It's proved
+that no auction gets past those checks unless:
+- It can be won, by just one plan, which brings about an overspend.
+- Grabbing each needed fish at the first chance loses it, and so does waiting for the last crates.
+- Every plan would lose if each rival had 999 coins.
+- Its solution would fail without the tempers, if there are any.
+- Nobody starts with more than 999 coins, and it has at most 39 crates.
 
 ## What's only tested
-- That the bids are what the printed habits say. A separate model reads the board's text, and is
-  compared with the game on every possible play of auctions 1 to 17, and of random small ones.
-- That a hint prints the chosen rival's name, and that its first choice is the rival from the lines that
-  explain the win. The same model checks the hint at every position of auctions 1 to 17.
-- That the winning plan gives up a crate you need to a rival who later runs short. The generator
-  checks this for each auction, with code that isn't proved.
-- That the generator finds an auction for a number, the commands, and all that's printed.
+The proofs begin at a parsed command. Of what's printed, they cover only a hint's sentence, as the
+session hands it to `main`. For the rest, a separate model reads the board's text and plays by it.
+- That the board prints the habits that the bids follow. The model is compared with the game on every
+  possible play of auctions 1 to 17, and of random small ones.
+- That the block and the ledger show the right bids, price and purses, in random sittings at auctions
+  9 and 12.
+- That the lines that explain a win give the overspend's name and numbers, in auctions 1 to 17. An
+  example covers which rival is picked if two ran short at one crate.
+- That the generator finds an auction for a number without panicking, and that it suits its level. It
+  gives up after a million attempts, and the hardest level takes about 10,000 on average.
+- Reading a command, and the rest of what's printed.
