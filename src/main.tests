@@ -38,6 +38,14 @@ test "grabbing loses, and a move that can't be made drops the rest of its line" 
   })
 }
 
+test "a rival who has run short isn't said to go above the opening price" with scenarios {
+  set_time_limit(120s)
+  with_game(() => {
+    expect run_command("19", input: "p p b p b p b\n").stdout
+      .contains("Kofi   2 coins  bids 2, all they have, but would pay 25 (stubborn)\n")
+  })
+}
+
 test "a line with a mistake in it makes no move" with scenarios {
   with_game(() => {
     expect answers("p x\n\n")
