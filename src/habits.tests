@@ -29,6 +29,7 @@ fn compare_all_plays(market: Market, model: Model) -> Bool {
 
   var can_win = model.missing.is_empty()
   if not model.is_over() {
+    model.check_block(screen.block(market))
     for move in Move.all {
       next = market.after(move)
       expected = model.sell(move == :buy)

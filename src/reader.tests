@@ -201,32 +201,49 @@ fn Model.bid_of(self, bidder: Bidder) -> Int {
   0
 }
 
-// Checks what's printed about the crate on the block, or about an auction that has ended.
+// Checks the question that the player is asked, or what's said of an auction that has ended.
 pub fn Model.check_prompt(self, prompt: Str) {
-  at = @sales.size
   if @missing.is_empty() {
     expect prompt.contains("Your list is complete, with {@coins} coin")
     return
   }
 
-  if @missing.first_where(fish => not @fish[at..].has(fish)) is some(gone) {
+  if @missing.first_where(fish => not @fish[@sales.size..].has(fish)) is some(gone) {
     expect prompt.starts_with("The last {gone} has gone")
     return
   }
 
-  lines = prompt.lines()
+  @check_block(prompt)
+}
+
+// Checks what's printed about the crate on the block.
+pub fn Model.check_block(self, block: Str) {
+  at = @sales.size
+  lines = block.lines()
   expect lines[0].starts_with("Crate {at + 1} of {@fish.size}: {@fish[at]}")
   expect lines[0].contains("on your list") == @missing.has(@fish[at])
-  for seat, bidder in @bidders {
-    words = lines[seat + 1].words().map(word => word.trim_chars(","))
-    expect (words[0], words[1].to_int()) == (bidder.name, bidder.coins)
-    expect (if words[3] == "bids" { words[4].to_int() } else { 0 }) == @bid_of(bidder)
-  }
+  for seat, bidder in @bidders { @check_stance(bidder, lines[seat + 1]) }
 
   price = @stopping_price()
   taker = @taker().map(seat => "{@bidders[seat].name} reaches for it.") else "Nobody stirs."
-  expect prompt.contains(" {price}!\n{taker} You have {@coins} coin")
-  expect prompt.contains("Buy at {price}, or pass?") == (price <= @coins)
+  expect block.contains(" {price}!\n{taker} You have {@coins} coin")
+  expect block.contains("Buy at {price}, or pass?") == (price <= @coins)
+}
+
+// Every number in a rival's line has to be true: their coins, any bid, and if they're short, what
+// they'd really bid with coins to spare.
+fn Model.check_stance(self, bidder: Bidder, line: Str) {
+  bid = @bid_of(bidder)
+  rich_bid = @bid_of(Bidder { ..bidder, coins: 1_000_000 })
+  var numbers: List<Int> = [bidder.coins]
+  if bid > 0 { numbers.push(bid) }
+  if 0 < bid < rich_bid { numbers.push(rich_bid) }
+
+  expect line.words().first() == bidder.name
+  expect line.words().filter_map(word => word.trim_chars(",").to_int()) == numbers
+  expect line.contains(" bids {bid}") == (bid > 0)
+  expect line.contains("doesn't want it") == (rich_bid == 0)
+  expect line.contains("is broke") == (bid == 0 and rich_bid > 0)
 }
 
 // Checks a printed ledger, given the model at the start and after each sale.
