@@ -72,10 +72,10 @@ that no auction gets past those checks unless:
 ## What's only tested
 The proofs begin at a parsed command. Of what's printed, they cover only a hint's sentence, as the
 session hands it to `main`. For the rest, a separate model reads the board's text and plays by it.
-- That the board prints the habits that the bids follow. The model is compared with the game on every
+- That the board prints the habits that the bids follow, and that the block shows the right purses,
+  bids and price, and what a rival who is short would pay. The model is compared with the game on every
   possible play of auctions 1 to 17, and of random small ones.
-- That the block and the ledger show the right bids, price and purses, in random sittings at auctions
-  9 and 12.
+- That the ledger shows the right sales and purses, in random sittings at auctions 9 and 12.
 - That the lines that explain a win give the overspend's name and numbers, in auctions 1 to 17. An
   example covers which rival is picked if two ran short at one crate.
 - That the generator finds an auction for a number without panicking, and that it suits its level. It

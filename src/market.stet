@@ -126,7 +126,8 @@ pub fn Market.is_last_of_its_fish(self) -> Bool {
   not @auction.crates[@turn() + 1..].has(@fish_on_block())
 }
 
-// What a rival would pay for the crate on the block if they had the coins, or 0 for nothing.
+// A rival's usual price for the crate on the block, moved by their temper, or 0 if they don't want
+// it. It can be above the opening price, which is the most that anyone would really pay.
 pub fn Market.wish(self, seat: Size) -> Int {
   require @has_crates(), seat < @auction.rivals.size
 

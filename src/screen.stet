@@ -131,7 +131,7 @@ fn stance(market: Market, seat: Size) -> Text {
   } else if bid == opening_price {
     "bids {bid}, the opening price{mood}"
   } else {
-    "bids {bid}, all they have, but would pay {wish}{mood}"
+    "bids {bid}, all they have, but would pay {min(wish, opening_price)}{mood}"
   }
 }
 
