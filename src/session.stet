@@ -75,6 +75,14 @@ pub fn Session.respond(edit self, command: Command) -> Text? {
     "deep recursion",
   ]
 
+  // That list excuses a function whoever calls it, so the other commands mustn't call them at all.
+  claim if command is not (:next | :auction(_)) {
+    generator.offer never called
+      and generator.least_purse never called
+      and generator.real_choices never called
+      and plans.follow never called
+  }
+
   claim if command == :hint { self == old self }
   claim if command == :hint { result is some(text) and @is_true_hint(text) }
   claim (result is none) == (command == :quit)
