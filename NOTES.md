@@ -6,6 +6,13 @@
   paid, so buying any sooner would only waste coins.
 - What is "the first chance"? Here it's the first crate of a needed fish that the cook can pay for, at
   that same lowest safe price. Grabbing has to fail even when it's done that well.
+- Should the overspend that explains a win have to be its cause? Here it's enough that the lure's price,
+  handed back just before the later crate, would have made that crate dearer. The rival might have spent
+  it sooner. Auction 30 says "You let Dara have crate 2 at 13. So Dara couldn't bid 9 on crate 8", yet had
+  Dara kept the 13, it would have gone on crates 4 and 7, and crate 8 would cost the same. The named crate
+  would be no dearer in 87 of auctions 1 to 1000, starting with 3 and 19. The alternative is to replay the
+  sales from the lure on. That would change those lines and some hints, and replace the 53 auctions in
+  which no one lure makes a needed crate cheaper. Dropping the word "So" would change only the lines.
 
 ## What must always hold
 1. Rivals do exactly what the board says they will.
@@ -30,9 +37,11 @@
 - While the cook can still win, a hint names the rival from the lines that explain the win, if their
   purse matters. Otherwise it names whoever has the most coins now among those whose purses matter,
   and a tie goes to the one who is listed first. If no purse matters, it names nobody.
-- The lines that explain a win name the first needed crate that the cook got cheaper because of a lure.
-  A rival's lure is the latest crate that the cook needed, could pay for and let them have. If two
-  rivals ran short at that crate, it's the one who was first given a lure.
+- The lines that explain a win name the first needed crate that the cook would have paid more for, had a
+  rival just been handed back the price of their lure. A rival's lure is the latest crate that the cook
+  needed, could pay for and let them have. If two rivals ran short at that crate, it's the one who was
+  first given a lure.
+- The block says what a rival who has run short would pay with coins to spare, which is never above 25.
 - Nobody starts an auction with more than 999 coins, and it has at most 39 crates, so 999 coins never
   run short.
 - If a million attempts give no auction for a number, the game stops with a panic. No number is known

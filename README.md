@@ -56,8 +56,9 @@ Hints and wins
   overspends in the solution while their purse matters, and otherwise the first of the richest whose
   purses do.
 - The overspend that explains your win is in your own ledger. You gave the rival a crate that you needed
-  and could pay for, and the last such crate left them short of a bid that would have raised the price of
-  a needed one that you bought. The earliest such purchase is the one that's picked.
+  and could pay for. Later you bought a needed one, and they'd have raised its price if they had just
+  been handed back what they paid for the last such crate. The earliest such purchase is the one that's
+  picked. It isn't always the reason that you won, since they might have spent those coins in between.
 - In an offered auction, a rival who is imagined with 999 coins never runs short, and is no poorer for it.
 
 ## What's checked at run time

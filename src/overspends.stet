@@ -1,14 +1,15 @@
-// Finds the moment that a win turned on, which the lines that explain the win then describe.
+// Finds the overspend that the lines that explain a win describe.
 import ./auction { opening_price }
 import ./market { Market }
 
-// The moment that a plan turns on. The cook let a rival have a crate that they needed and could pay
-// for, and later bought one that the same rival had too few coins left to contest.
+// The cook let a rival have a crate that they needed and could pay for, and later bought one that
+// the same rival had too few coins left to contest. The sales in between aren't replayed, so the
+// rival might have run short even without the lure.
 pub data Overspend {
   seat: Size,
   lure: Size,     // the position of the crate that the rival got
   bargain: Size,  // the position of the crate that the cook got
-  wish: Int,      // what the rival would have bid on it, with the lure's price still in their purse
+  wish: Int,      // what the rival would have bid on it, if just handed back the lure's price
 }
 
 // Whether the cook needed this crate when it was sold, and could pay for it.
@@ -78,8 +79,8 @@ pub fn find_overspend(market: Market) -> Overspend? {
   none
 }
 
-// "So they couldn't bid" is no tall tale. The rival was short of that bid, would have had it but
-// for the lure, and would then have made the cook pay more.
+// The rival really "couldn't bid" that much. They were short of it by no more than the lure's
+// price, and it's more than the cook paid.
 pub proof fn lure_left_them_short(market: Market, moment: Overspend) {
   require market.is_fairly_played(), has_overspend(market, moment)
 
