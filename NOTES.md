@@ -1,11 +1,6 @@
 # Notes
 
 ## Open questions
-- Does "chooses when to buy" mean naming a price? Here it means choosing crates. The price stops where
-  a rival would take the crate, and the cook buys there or passes. No habit looks at what the cook
-  paid, so buying any sooner would only waste coins.
-- What is "the first chance"? Here it's the first crate of a needed fish that the cook can pay for, at
-  that same lowest safe price. Grabbing has to fail even when it's done that well.
 - Should the overspend that explains a win have to be its cause? Here it's enough that the lure's price,
   handed back just before the later crate, would have made that crate dearer. The rival might have spent
   it sooner. Auction 30 says "You let Dara have crate 2 at 13. So Dara couldn't bid 9 on crate 8", yet had
@@ -26,6 +21,9 @@
 
 ## Other rules
 - A crate opens at 25 and falls to 1. If nobody takes it, it goes unsold.
+- The cook chooses crates, and never names a price. The fall stops where a rival would take the crate,
+  and the cook buys there or passes.
+- "The first chance" is the first crate of a needed fish that the cook can pay for, at that price.
 - The cook wins a tie. Between rivals, the one who is listed first does.
 - A rival keeps buying the fish they want for as long as they have a coin, and bids their whole purse
   when their price is more than that.
