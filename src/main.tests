@@ -21,10 +21,60 @@ test "auction 1 is won by letting Otto have the first squid" with scenarios {
       You take crate 5 (squid) at 4, and have 2 coins left.
 
       You let Otto have crate 1 at 10.
-      So Otto couldn't bid 10 on crate 5, which you got for 4.
+      Otto also spent 12 coins on crate 3.
+      That left Otto 4 coins, too few to top the 4 that you paid for crate 5.
       Your list is complete, with 2 coins to spare. Dinner is served!
       Type next for another auction.
 
+      """
+  })
+}
+
+// The lines that explain the win that the moves bring about.
+fn explanation_in(auction: Str, moves: Str) -> Text {
+  run = run_command(auction, input: "{moves}\n")
+  expect (run.exit_code, run.stderr) == (0, "")
+  ending = run.stdout.split_text("\n\n").last() else panic("something is printed")
+  ending.cut_text("\nYour list is complete").0
+}
+
+test "a win is explained by all that the rival spent, before or after the lure" with scenarios {
+  set_time_limit(120s)
+  with_game(() => {
+    expect explanation_in("3", "p p b p b") == """
+      You let Yuki have crate 2 at 7.
+      Yuki also spent 20 coins on crates 1 and 4.
+      That left Yuki 0 coins, too few to top the 6 that you paid for crate 5.
+      """
+    expect explanation_in("12", "p p p b p p p p b b") == """
+      You let Bram have crate 7 at 8.
+      Bram also spent 15 coins on crate 1.
+      That left Bram 1 coin, too few to top the 6 that you paid for crate 9.
+      """
+    expect explanation_in("30", "p p p p b p p b b") == """
+      You let Dara have crate 2 at 13.
+      Dara also spent 10 coins on crate 4.
+      That left Dara 0 coins, too few to top the 7 that you paid for crate 8.
+      """
+    expect explanation_in("170", "p p p p b p b p b") == """
+      You let Kofi have crate 3 at 12.
+      Kofi also spent 14 coins on crates 2, 4 and 6.
+      That left Kofi 0 coins, too few to top the 7 that you paid for crate 9.
+      """
+  })
+}
+
+test "a rival who had bought only the lure isn't said to have spent more" with scenarios {
+  set_time_limit(120s)
+  with_game(() => {
+    // Bram goes on to buy crate 3, which doesn't count.
+    expect explanation_in("6", "p b p p p p b b") == """
+      You let Bram have crate 1 at 8.
+      That left Bram 7 coins, too few to top the 7 that you paid for crate 2.
+      """
+    expect explanation_in("10", "p p p b p p b p b") == """
+      You let Nell have crate 6 at 10.
+      That left Nell 7 coins, too few to top the 7 that you paid for crate 7.
       """
   })
 }
@@ -67,6 +117,13 @@ test "undo takes back one sale, even the one that won" with scenarios {
   with_game(() => {
     block = answers("p b p p\n").cut_text("\n\n").1 else panic("a prompt follows the sales")
     expect answers("p b p p b\nundo\n").ends_with("Back to crate 5.\n\n{block}")
+  })
+}
+
+test "a win that's undone and made again is explained as before" with scenarios {
+  with_game(() => {
+    ending = answers("p b p p b\n").cut_text("\n\n").1 else panic("a prompt follows the sales")
+    expect answers("p b p p b\nundo\nhint\nb\n").ends_with("\n\n{ending}")
   })
 }
 
