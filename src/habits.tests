@@ -2,9 +2,10 @@
 import ./auction { Auction, Price, Temper }
 import ./generator
 import ./market { Market, Move }
+import ./overspends
 import ./plans
-import ./reader { Model, read_board }
-import ./samples { rival }
+import ./reader { Model, check_explanation, read_board }
+import ./samples { after, rival }
 import ./screen
 
 fn sales_of(market: Market) -> List<Text> {
@@ -65,12 +66,7 @@ type Kinds = List<Kind> where 1 <= it.size <= 7
 data Drawn { purse: Purse, wants: List<(Kind, Price)>, temper: Temper }
 type Rivals = List<Drawn> where 1 <= it.size <= 4
 
-test "any auction plays as printed, offered or not" (
-  crates: Kinds,
-  drawn: Rivals,
-  purse: Purse,
-  needs_two: Bool,
-) {
+fn drawn_auction(crates: Kinds, drawn: Rivals, purse: Purse, needs_two: Bool) -> Auction {
   kinds = auction.Fish.all
   rivals = List.filled_by(
     drawn.size,
@@ -82,12 +78,42 @@ test "any auction plays as printed, offered or not" (
     ),
   )
   list = copy kinds[..if needs_two { 2 } else { 1 }]
-  start = Market(Auction { crates: crates.map(kind => kinds[kind]), rivals, purse, list })
+  Auction { crates: crates.map(kind => kinds[kind]), rivals, purse, list }
+}
+
+test "any auction plays as printed, offered or not" (
+  crates: Kinds,
+  drawn: Rivals,
+  purse: Purse,
+  needs_two: Bool,
+) {
+  start = Market(drawn_auction(crates, drawn, purse, needs_two))
   model = read_board(screen.board(start))
   _ = compare_all_plays(start, model)
   expect plans.shortcut_wins(start, :grab) == model.grabbing_wins()
   expect plans.shortcut_wins(start, :wait) == model.waiting_wins()
   if plans.find_plan(start) is some(plan) {
     expect plans.is_only_plan(start, plan) == (model.winning_plans().size == 1)
+  }
+}
+
+test "any win by an overspend is explained by the ledger, and as the model does" (
+  crates: Kinds,
+  drawn: Rivals,
+  purse: Purse,
+  needs_two: Bool,
+) {
+  start = Market(drawn_auction(crates, drawn, purse, needs_two))
+  model = read_board(screen.board(start))
+  for plan in model.winning_plans() {
+    ending = after(start.auction, plan.bytes.map(letter => if letter == 'b' {
+      Move.buy
+    } else {
+      Move.pass
+    }))
+
+    explanation = overspends.find_overspend(ending).map(moment => screen.overspend(ending, moment))
+    if explanation is some(lines) { check_explanation(lines, screen.ledger(ending)) }
+    expect explanation == model.explain_win(plan).map(((_, lines)) => lines)
   }
 }

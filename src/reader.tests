@@ -158,9 +158,10 @@ pub fn Model.rival_to_watch(self, plan: Str, first_choice: Str) -> Text? {
   named
 }
 
-// The rival who overspent on the way to a win, and the two lines that say so. It gives each lured
-// rival their coins back, and sees whether the price would have stopped any higher.
-pub fn Model.explain_win(self, plan: Str) -> (Text, Text) {
+// The rival who overspent on the way to a win, and the lines that say so, or none if nobody did. It
+// gives each lured rival their coins back, and sees whether the price would have stopped any
+// higher.
+pub fn Model.explain_win(self, plan: Str) -> (Text, Text)? {
   var model = copy self, lures = Map<Size, (Int, Int)>()  // By seat, a crate and its price.
   for at, letter in plan.bytes {
     price = model.stopping_price()
@@ -169,19 +170,44 @@ pub fn Model.explain_win(self, plan: Str) -> (Text, Text) {
     for seat, (lure, lure_price) in lures {
       var refunded = copy model
       refunded.bidders[seat].coins += lure_price
-      bid = refunded.stopping_price()
-      if is_chance and letter == 'b' and bid > price {
-        name = @bidders[seat].name
-        cause = "You let {name} have crate {lure} at {lure_price}."
-        effect = "So {name} couldn't bid {bid} on crate {at + 1}, which you got for {price}."
-        return (name, "{cause}\n{effect}")
+      if is_chance and letter == 'b' and refunded.stopping_price() > price {
+        return (@bidders[seat].name, model.explain_purse(model.bidders[seat], lure, lure_price))
       }
     }
 
     model = model.sell(letter == 'b') else panic("the cook can pay for the plan")
   }
 
-  panic("somebody overspends")
+  none
+}
+
+// Says where a rival's coins have gone, if the cook buys the crate on the block.
+fn Model.explain_purse(self, bidder: Bidder, lure: Int, lure_price: Int) -> Text {
+  name = bidder.name
+  var others = List<Text>(), total = 0
+  for at, sale in @sales {
+    if at + 1 == lure or not sale.starts_with("{name} ") { continue }
+    others.push("{at + 1}")
+    total += first_number(sale.words().list())
+  }
+
+  var text = "You let {name} have crate {lure} at {lure_price}.\n"
+  if others.pop() is some(last) {
+    crates = if others.is_empty() {
+      "crate {last}"
+    } else {
+      "crates {others.join(", ")} and {last}"
+    }
+
+    text.add("{name} also spent {in_coins(total)} on {crates}.\n")
+  }
+
+  text.add("That left {name} {in_coins(bidder.coins)}, too few to top the {@stopping_price()} ")
+  text + "that you paid for crate {@sales.size + 1}."
+}
+
+fn in_coins(amount: Int) -> Text {
+  if amount == 1 { "1 coin" } else { "{amount} coins" }
 }
 
 fn Model.is_won_by(self, plan: Str) -> Bool {
@@ -259,6 +285,39 @@ pub fn check_ledger(ledger: Str, history: [Model]) {
       expect rows[crate] == purses
     }
   }
+}
+
+// Checks the lines that explain a win against the printed ledger alone. Every number in them has to
+// be the ledger's, and together they have to account for the rival's whole purse.
+pub fn check_explanation(explanation: Str, ledger: Str) {
+  lines = explanation.lines()
+  name = lines[0].words().list()[2]
+  numbers =
+    lines.map(line => line.words().filter_map(word => word.trim_chars(ascii_set(",.")).to_int()))
+
+  // Row 0 has just the purses at the start, and row N the sale of crate N and the purses after it.
+  heading = ledger.lines()[1].words().list()
+  rows = ledger.lines()[2..].map(line => line.words().list())
+  column = heading.find(name) else panic("the rival is in the ledger")
+
+  [lure, lure_price] = numbers[0] else panic("the first line has a crate and its price")
+  expect rows[lure][2..4] == [name, "{lure_price}"]
+
+  [left, paid, bargain] = numbers[lines.size - 1] else panic("the last line has three numbers")
+  expect rows[bargain][2..4] == ["You", "{paid}"]
+  expect rows[bargain - 1][column] == "{left}"
+  expect left <= paid
+
+  var also_spent = 0
+  if lines.size > 2 {
+    also_spent = numbers[1][0]
+    crates = numbers[1][1..]
+    expect lines.size == 3
+    expect crates.all(crate => crate != lure and crate < bargain and rows[crate][2] == name)
+    expect crates.sum(crate => first_number(rows[crate][3..])) == also_spent
+  }
+
+  expect rows[0][column - 4] == "{lure_price + also_spent + left}"
 }
 
 // Whether the cook has all that they need, or can't get it because a fish has sold out.

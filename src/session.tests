@@ -1,4 +1,4 @@
-import ./reader { Model, check_ledger, read_board }
+import ./reader { Model, check_explanation, check_ledger, read_board }
 
 // Asks for a hint at every position that play can reach, and compares it with the model's.
 // `last_chance` is the latest crate before this one from which the model could win.
@@ -29,7 +29,7 @@ test "wherever the player stands, a hint names a rival who matters, or the crate
   set_time_limit(120s)
   var game = Session(each(1..=17))
   model = read_board(screen.board(game.market))
-  (first_choice, _) = model.explain_win(model.winning_plans()[0])
+  (first_choice, _) = model.explain_win(model.winning_plans()[0]) else panic("somebody overspends")
   compare_all_hints(edit game, model, first_choice, last_chance: 0)
 }
 
@@ -37,9 +37,10 @@ test "a winner is told of the overspend that the model finds" {
   set_time_limit(120s)
   var game = Session(each(1..=17))
   model = read_board(screen.board(game.market))
-  (_, explanation) = model.explain_win(model.winning_plans()[0])
+  (_, explanation) = model.explain_win(model.winning_plans()[0]) else panic("somebody overspends")
   answer = game.respond(:moves(game.offer.solution)) else panic("a win doesn't end the game")
   expect answer.contains("\n\n{explanation}\nYour list is complete")
+  check_explanation(explanation, screen.ledger(game.market))
 }
 
 type Crate = Int where -1 <= it <= 11
