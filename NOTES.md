@@ -1,13 +1,7 @@
 # Notes
 
 ## Open questions
-- Should the overspend that explains a win have to be its cause? Here it's enough that the lure's price,
-  handed back just before the later crate, would have made that crate dearer. The rival might have spent
-  it sooner. Auction 30 says "You let Dara have crate 2 at 13. So Dara couldn't bid 9 on crate 8", yet had
-  Dara kept the 13, it would have gone on crates 4 and 7, and crate 8 would cost the same. The named crate
-  would be no dearer in 87 of auctions 1 to 1000, starting with 3 and 19. The alternative is to replay the
-  sales from the lure on. That would change those lines and some hints, and replace the 53 auctions in
-  which no one lure makes a needed crate cheaper. Dropping the word "So" would change only the lines.
+None.
 
 ## What must always hold
 1. Rivals do exactly what the board says they will.
@@ -18,6 +12,10 @@
 6. Rewinding puts everything back exactly as it was.
 7. A hint never misleads me. It names a rival only if their purse still matters to my winning.
 8. Asking for a hint changes nothing in the auction.
+9. The lines that explain my win say only what my ledger shows.
+10. They account for the rival's whole purse: the crate that I let go, the other spending and the coins
+    left add up to what the rival started with.
+11. The rival never had more coins left than I paid for the later crate that those lines name.
 
 ## Other rules
 - A crate opens at 25 and falls to 1. If nobody takes it, it goes unsold.
@@ -39,6 +37,9 @@
   rival just been handed back the price of their lure. A rival's lure is the latest crate that the cook
   needed, could pay for and let them have. If two rivals ran short at that crate, it's the one who was
   first given a lure.
+- Those lines give the lure and its price. Then they give the total for every other crate that the rival
+  bought before the named one, and list those crates in order, unless there are none. They end with the
+  rival's coins when the named crate came up, and what the cook paid for it. One coin is "1 coin".
 - The block says what a rival who has run short would pay with coins to spare, which is never above 25.
 - Nobody starts an auction with more than 999 coins, and it has at most 39 crates, so 999 coins never
   run short.

@@ -22,6 +22,12 @@ Type `buy` or `pass`, or several moves at once, as in `p b p`. `undo` and `rewin
 and whose purse to watch, if anyone's still matters. `next` and `auction 7` change the auction, `help`
 has the full rules, and `quit` leaves.
 
+When you win, the game shows where a rival's coins went:
+
+    You let Otto have crate 1 at 10.
+    Otto also spent 12 coins on crate 3.
+    That left Otto 4 coins, too few to top the 4 that you paid for crate 5.
+
 | Auctions | Level | What's new |
 |-|-|-|
 | 1 | Apprentice | Two steady rivals |
@@ -58,7 +64,10 @@ Hints and wins
 - The overspend that explains your win is in your own ledger. You gave the rival a crate that you needed
   and could pay for. Later you bought a needed one, and they'd have raised its price if they had just
   been handed back what they paid for the last such crate. The earliest such purchase is the one that's
-  picked. It isn't always the reason that you won, since they might have spent those coins in between.
+  picked.
+- The figures worked out to explain it are your ledger's: every other crate that the rival bought before
+  your purchase, in order, what those cost in all, and the coins that were left. With the crate that you
+  let go, they add up to the rival's whole purse. The coins left are never more than you paid.
 - In an offered auction, a rival who is imagined with 999 coins never runs short, and is no poorer for it.
 
 ## What's checked at run time
@@ -77,8 +86,9 @@ session hands it to `main`. For the rest, a separate model reads the board's tex
   bids and price, and what a rival who is short would pay. The model is compared with the game on every
   possible play of auctions 1 to 17, and of random small ones.
 - That the ledger shows the right sales and purses, in random sittings at auctions 9 and 12.
-- That the lines that explain a win give the overspend's name and numbers, in auctions 1 to 17. An
-  example covers which rival is picked if two ran short at one crate.
+- That the lines that explain a win print the right name and figures. They're compared with the model's,
+  and read back against the printed ledger, in auctions 1 to 17 and on every win of random small ones.
+  An example covers which rival is picked if two ran short at one crate.
 - That the generator finds an auction for a number without panicking, and that it suits its level. It
   gives up after a million attempts, and the hardest level takes about 10,000 on average.
 - Reading a command, and the rest of what's printed.

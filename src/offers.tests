@@ -3,7 +3,7 @@ import ./samples { after, rival, small_auction }
 test "a fair auction comes with its solution, and the overspend that it turns on" {
   offer = check(small_auction())
   expect offer.solution == [:pass, :buy, :pass, :buy]
-  expect offer.overspend == Overspend { seat: 0, lure: 0, bargain: 1, wish: 9 }
+  expect offer.overspend == Overspend { seat: 0, lure: 0, bargain: 1 }
 }
 
 test "an auction is refused if the list can't be paid for" {

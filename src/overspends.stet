@@ -1,6 +1,6 @@
 // Finds the overspend that the lines that explain a win describe.
 import ./auction { opening_price }
-import ./market { Market }
+import ./market { Market, paid }
 
 // The cook let a rival have a crate that they needed and could pay for, and later bought one that
 // the same rival had too few coins left to contest. The sales in between aren't replayed, so the
@@ -9,7 +9,6 @@ pub data Overspend {
   seat: Size,
   lure: Size,     // the position of the crate that the rival got
   bargain: Size,  // the position of the crate that the cook got
-  wish: Int,      // what the rival would have bid on it, if just handed back the lure's price
 }
 
 // Whether the cook needed this crate when it was sold, and could pay for it.
@@ -32,15 +31,14 @@ spec fn is_latest_lure(market: Market, seat: Size, lure: Size, turn: Size) -> Bo
 
 // Whether the market's ledger shows this overspend.
 pub spec fn has_overspend(market: Market, moment: Overspend) -> Bool {
-  Overspend { seat, lure, bargain, wish } = moment
+  Overspend { seat, lure, bargain } = moment
   if seat >= market.auction.rivals.size or not was_chance(market, bargain) { return false }
 
   before = market.as_of(bargain)
   is_latest_lure(market, seat, lure, bargain)
     and market.ledger[bargain].buyer == :cook
-    and wish
-      == min(min(before.wish(seat), before.rival_coins(seat) + market.ledger[lure].price), 25)
-    and wish > before.cook_price()
+    and min(min(before.wish(seat), before.rival_coins(seat) + market.ledger[lure].price), 25)
+      > before.cook_price()
 }
 
 // Returns the overspend with the earliest bargain, or none if the ledger shows none.
@@ -71,7 +69,7 @@ pub fn find_overspend(market: Market) -> Overspend? {
       some(:cook) => for seat, lure in lures {
         coins_without_lure = before.rival_coins(seat) + market.ledger[lure].price
         wish = min(before.wish(seat), min(coins_without_lure, opening_price))
-        if wish > before.cook_price() { return Overspend { seat, lure, bargain: turn, wish } }
+        if wish > before.cook_price() { return Overspend { seat, lure, bargain: turn } }
       }
     }
   }
@@ -79,12 +77,45 @@ pub fn find_overspend(market: Market) -> Overspend? {
   none
 }
 
-// The rival really "couldn't bid" that much. They were short of it by no more than the lure's
-// price, and it's more than the cook paid.
-pub proof fn lure_left_them_short(market: Market, moment: Overspend) {
-  require market.is_fairly_played(), has_overspend(market, moment)
+// Where the rest of the rival's purse was when the bargain came up, apart from the lure's price.
+pub data Account {
+  other_crates: List<Size>,  // the positions of the other crates that they had bought
+  other_spending: Int,
+  coins_left: Int,
+}
 
-  spec coins = market.as_of(moment.bargain).rival_coins(moment.seat)
-  claim coins < moment.wish <= coins + market.ledger[moment.lure].price
-  claim market.ledger[moment.bargain].price < moment.wish
+pub fn account_for(market: Market, moment: Overspend) -> Account {
+  proved require market.is_fairly_played() and has_overspend(market, moment)
+
+  // It says only what the ledger shows, and lists each crate once, in order.
+  spec crates = result.other_crates
+  claim every at: Size {
+    crates.has(at)
+      == (at < moment.bargain
+        and at != moment.lure
+        and market.ledger[at].buyer == :rival(moment.seat))
+  }
+
+  claim every i in 1..crates.size { crates[i - 1] < crates[i] }
+  claim result.other_spending == crates.sum(at => market.ledger[at].price)
+  claim result.coins_left == market.as_of(moment.bargain).rival_coins(moment.seat)
+
+  // No coin goes unexplained, and the rival really couldn't top what the cook paid.
+  claim market.ledger[moment.lure].price + result.other_spending + result.coins_left
+    == market.auction.rivals[moment.seat].purse
+  claim result.coins_left <= market.ledger[moment.bargain].price
+
+  before = market.as_of(moment.bargain)
+  var other_crates = List<Size>(), other_spending = 0
+  for at, sale in before.ledger {
+    invariant paid(before.ledger[..at], :rival(moment.seat))
+      == other_spending + if moment.lure < at { market.ledger[moment.lure].price } else { 0 }
+
+    if at != moment.lure and sale.buyer == :rival(moment.seat) {
+      other_crates.push(at)
+      other_spending += sale.price
+    }
+  }
+
+  Account { other_crates, other_spending, coins_left: before.rival_coins(moment.seat) }
 }

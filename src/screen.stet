@@ -15,6 +15,12 @@ fn listed(words: [Text]) -> Text {
 
 fn fish_names(fish: [Fish]) -> Text { listed(fish.map(each => "{each}")) }
 
+// As in "crate 4" or "crates 2, 4 and 6".
+fn crate_numbers(positions: [Size]) -> Text {
+  noun = if positions.size == 1 { "crate" } else { "crates" }
+  "{noun} {listed(positions.map(at => "{at + 1}"))}"
+}
+
 // The columns that aren't listed as words hold numbers, and are aligned to the right.
 fn indented_table(rows: [List<Text>], word_columns: [Int]) -> Text {
   width = rows.map(row => row.size).max() else return ""
@@ -191,12 +197,18 @@ pub fn last_sale(market: Market) -> Text {
   }
 }
 
-// Tells a winner why their plan worked.
+// Tells a winner where all of the rival's coins went.
 pub fn overspend(market: Market, moment: Overspend) -> Text {
   proved require market.is_fairly_played() and overspends.has_overspend(market, moment)
 
   name = market.auction.rivals[moment.seat].name
-  lure = "crate {moment.lure + 1} at {market.ledger[moment.lure].price}"
-  bargain = "crate {moment.bargain + 1}, which you got for {market.ledger[moment.bargain].price}"
-  "You let {name} have {lure}.\nSo {name} couldn't bid {moment.wish} on {bargain}."
+  account = overspends.account_for(market, moment)
+  var text = "You let {name} have crate {moment.lure + 1} at {market.ledger[moment.lure].price}.\n"
+  if not account.other_crates.is_empty() {
+    crates = crate_numbers(account.other_crates)
+    text.add("{name} also spent {coins(account.other_spending)} on {crates}.\n")
+  }
+
+  paid = "the {market.ledger[moment.bargain].price} that you paid for crate {moment.bargain + 1}"
+  "{text}That left {name} {coins(account.coins_left)}, too few to top {paid}."
 }

@@ -79,5 +79,16 @@ test "the ledger shows each sale, and the coins that it left" {
     """
 }
 
+test "a rival's other spending can be a single coin" {
+  rivals = [rival("Lone", 6, [(:cod, 5), (:eel, 4)])]
+  auction = Auction { crates: [:cod, :eel, :cod], rivals, purse: 5, list: [:cod] }
+  ending = after(auction, [:pass, :pass, :buy])
+  expect overspend(ending, Overspend { seat: 0, lure: 0, bargain: 2 }) == """
+    You let Lone have crate 1 at 5.
+    Lone also spent 1 coin on crate 2.
+    That left Lone 0 coins, too few to top the 1 that you paid for crate 3.
+    """
+}
+
 expect fish_names([:cod]) == "cod"
 expect fish_names([:cod, :eel, :tuna]) == "cod, eel and tuna"
