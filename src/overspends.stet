@@ -57,6 +57,7 @@ pub fn find_overspend(market: Market) -> Overspend? {
       }
     }
 
+    // No overspend has paid off yet, so the first that's found is the earliest.
     invariant every other: Overspend {
       if has_overspend(market, other) { other.bargain >= turn }
     }
