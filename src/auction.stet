@@ -28,7 +28,7 @@ pub data Auction {
   crates: List<Fish>,   // in the order of sale
   rivals: List<Rival>,  // in the order that settles ties
   purse: Coins,         // the cook's
-  list: List<Fish>,     // the cook needs one crate of each
+  list: List<Fish>,     // a fish for each crate that the cook needs, so it may repeat
 }
 
 pub fn Rival.usual_price(self, fish: Fish) -> Price? {

@@ -65,8 +65,15 @@ type Purse = Int where 0 <= it <= 40
 type Kinds = List<Kind> where 1 <= it.size <= 7
 data Drawn { purse: Purse, wants: List<(Kind, Price)>, temper: Temper }
 type Rivals = List<Drawn> where 1 <= it.size <= 4
+type Extras = List<Kind> where it.size <= 2  // more crates for the list, which may repeat a fish
 
-fn drawn_auction(crates: Kinds, drawn: Rivals, purse: Purse, needs_two: Bool) -> Auction {
+fn drawn_auction(
+  crates: Kinds,
+  drawn: Rivals,
+  purse: Purse,
+  needs_two: Bool,
+  extras: Extras,
+) -> Auction {
   kinds = auction.Fish.all
   rivals = List.filled_by(
     drawn.size,
@@ -77,7 +84,8 @@ fn drawn_auction(crates: Kinds, drawn: Rivals, purse: Purse, needs_two: Bool) ->
       drawn[seat].temper,
     ),
   )
-  list = copy kinds[..if needs_two { 2 } else { 1 }]
+  var list = kinds[..if needs_two { 2 } else { 1 }] + extras.map(kind => kinds[kind])
+  list.sort_by(fish => Int(fish))
   Auction { crates: crates.map(kind => kinds[kind]), rivals, purse, list }
 }
 
@@ -86,8 +94,9 @@ test "any auction plays as printed, offered or not" (
   drawn: Rivals,
   purse: Purse,
   needs_two: Bool,
+  extras: Extras,
 ) {
-  start = Market(drawn_auction(crates, drawn, purse, needs_two))
+  start = Market(drawn_auction(crates, drawn, purse, needs_two, each([], extras)))
   model = read_board(screen.board(start))
   _ = compare_all_plays(start, model)
   expect plans.shortcut_wins(start, :grab) == model.grabbing_wins()
@@ -102,8 +111,9 @@ test "any win by an overspend is explained by the ledger, and as the model does"
   drawn: Rivals,
   purse: Purse,
   needs_two: Bool,
+  extras: Extras,
 ) {
-  start = Market(drawn_auction(crates, drawn, purse, needs_two))
+  start = Market(drawn_auction(crates, drawn, purse, needs_two, each([], extras)))
   model = read_board(screen.board(start))
   for plan in model.winning_plans() {
     ending = after(start.auction, plan.bytes.map(letter => if letter == 'b' {

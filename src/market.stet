@@ -74,36 +74,63 @@ pub fn Market.rival_coins(self, seat: Size) -> Int {
   @auction.rivals[seat].purse - @spent_by(:rival(seat))
 }
 
-spec fn Market.has_bought(self, fish: Fish) -> Bool {
-  any at, sale in @ledger { sale.buyer == :cook and @auction.crates[at] == fish }
+// How many crates of a fish the cook has bought.
+spec fn Market.bought(self, fish: Fish) -> Int {
+  range_list(0, @turn()).count(at => @ledger[at].buyer == :cook and @auction.crates[at] == fish)
+}
+
+// How many more crates of a fish the cook needs.
+pub fn Market.crates_needed(self, fish: Fish) -> Size {
+  claim result == max(@auction.list.count(each => each == fish) - @bought(fish), 0)
+
+  var needed = @auction.list.count(each => each == fish)
+  for at, sale in @ledger {
+    if needed > 0 and sale.buyer == :cook and @auction.crates[at] == fish { needed -= 1 }
+  }
+
+  needed
+}
+
+// How many crates of a fish are still to be sold, counting the one on the block.
+pub fn Market.crates_left(self, fish: Fish) -> Size {
+  @auction.crates[@turn()..].count(each => each == fish)
 }
 
 pub fn Market.needs(self, fish: Fish) -> Bool {
-  claim result == (@auction.list.has(fish) and not @has_bought(fish))
+  claim result == (@bought(fish) < @auction.list.count(each => each == fish))
 
-  if not @auction.list.has(fish) { return false }
-  for at, sale in @ledger {
-    if sale.buyer == :cook and @auction.crates[at] == fish { return false }
-  }
-
-  true
+  @crates_needed(fish) > 0
 }
 
-pub fn Market.missing_fish(self) -> List<Fish> { @auction.list.filter(fish => @needs(fish)) }
+// Each kind of fish that the cook still needs, once, in the order of the list.
+pub fn Market.missing_fish(self) -> List<Fish> {
+  var missing = List<Fish>()
+  for fish in @auction.list {
+    if @needs(fish) { missing.push_unique(fish) }
+  }
 
-// Returns a fish that the cook still needs, and that has no crate left.
-pub fn Market.sold_out_fish(self) -> Fish? {
-  @auction.list.first_where(fish => @needs(fish) and not @auction.crates[@turn()..].has(fish))
+  missing
+}
+
+// Returns a fish that has fewer crates left than the cook needs.
+pub fn Market.scarce_fish(self) -> Fish? {
+  @auction.list.first_where(fish => @crates_left(fish) < @crates_needed(fish))
 }
 
 pub fn Market.status(self) -> Status {
-  claim (result == :won) == every fish in @auction.list { @has_bought(fish) }
+  claim (result == :won)
+    == every fish in @auction.list { @bought(fish) >= @auction.list.count(each => each == fish) }
+
   claim (result == :lost) == any fish in @auction.list {
-    not @has_bought(fish) and not @auction.crates[@turn()..].has(fish)
+    @bought(fish) + @auction.crates[@turn()..].count(each => each == fish)
+      < @auction.list.count(each => each == fish)
   }
 
+  // The player is never left in an auction that's undecided, with nothing to decide.
+  claim if result == :playing { @has_crates() }
+
   if not @auction.list.any(fish => @needs(fish)) { return :won }
-  if @sold_out_fish() is none { :playing } else { :lost }
+  if @scarce_fish() is none { :playing } else { :lost }
 }
 
 // How many crates a rival has been denied since they last bought one.
@@ -124,6 +151,13 @@ pub fn Market.is_last_of_its_fish(self) -> Bool {
   require @has_crates()
 
   not @auction.crates[@turn() + 1..].has(@fish_on_block())
+}
+
+// Whether the cook needs the crate on the block, and every later one of its fish.
+pub fn Market.has_none_to_spare(self) -> Bool {
+  require @has_crates()
+
+  @crates_left(@fish_on_block()) == @crates_needed(@fish_on_block())
 }
 
 // A rival's usual price for the crate on the block, moved by their temper, or 0 if they don't want

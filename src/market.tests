@@ -1,5 +1,5 @@
 import ./auction { Temper }
-import ./samples { after, rival, small_auction }
+import ./samples { after, crab_feast, rival, small_auction }
 
 test "a crate that the cook passes goes to the highest bid, at that bid" {
   market = after(small_auction(), [:pass])
@@ -46,7 +46,23 @@ test "the cook wins with a full list, and loses once a needed fish has sold out"
   expect after(small_auction(), [:pass, :buy, :pass]).missing_fish() == [:cod]
   expect after(small_auction(), [:pass, :buy, :pass, :buy]).status() == :won
   expect after(small_auction(), [:buy, :pass]).status() == :lost
-  expect after(small_auction(), [:buy, :pass]).sold_out_fish() == :crab
+  expect after(small_auction(), [:buy, :pass]).scarce_fish() == :crab
+}
+
+test "a fish is needed until the cook has its whole count, and a crate beyond it fills no gap" {
+  bought = each(0..=4)
+  market = after(crab_feast(), List.filled(bought, Move.buy))
+  expect market.crates_needed(:crab) == [3, 2, 1, 0, 0][bought]
+  expect market.missing_fish() == if bought < 3 { [:crab, :tuna] } else { [:tuna] }
+  expect market.status() == :playing
+}
+
+test "the cook wins with every crate that the list counts, and loses once too few are left" {
+  expect after(crab_feast(), [:buy, :pass, :buy, :buy, :buy]).status() == :won
+  expect after(crab_feast(), [:pass]).status() == :playing
+  expect after(crab_feast(), [:pass, :pass]).status() == :lost
+  expect after(crab_feast(), [:pass, :pass]).scarce_fish() == :crab
+  expect after(crab_feast(), [:buy, :buy, :buy, :buy, :pass]).scarce_fish() == :tuna
 }
 
 // The bids of a lone rival who usually pays 5 for cod, and wants nothing else.

@@ -58,13 +58,14 @@ pub spec fn grabbing_wins(market: Market) -> Bool {
   market.after(:pass) is some(next) and grabbing_wins(next)
 }
 
-// Whether the cook fills the list by buying each needed fish from its last crate, and nothing else.
+// Whether the cook fills the list by buying a needed fish only when there's none to spare.
 pub spec fn waiting_wins(market: Market) -> Bool {
   decreases market.auction.crates.size - market.turn()
 
   if market.status() != :playing { return market.status() == :won }
   fish = market.fish_on_block()
-  is_last_chance = market.needs(fish) and not market.auction.crates[market.turn() + 1..].has(fish)
+  later = market.auction.crates[market.turn() + 1..].count(each => each == fish)
+  is_last_chance = later < market.crates_needed(fish)
   if is_last_chance and market.after(:buy) is some(next) { return waiting_wins(next) }
 
   market.after(:pass) is some(next) and waiting_wins(next)
@@ -152,7 +153,7 @@ pub fn is_only_plan(market: Market, plan: [Move]) -> Bool {
 // Ways to shop without planning.
 pub type Shortcut =
   | grab  // buy each needed fish at the first chance
-  | wait  // buy each needed fish from its last crate
+  | wait  // buy a needed fish only when there's none to spare
 
 pub fn shortcut_wins(market: Market, shortcut: Shortcut) -> Bool {
   decreases market.auction.crates.size - market.turn()
@@ -161,7 +162,7 @@ pub fn shortcut_wins(market: Market, shortcut: Shortcut) -> Bool {
   claim if shortcut == :wait { result == waiting_wins(market) }
 
   if market.status() != :playing { return market.status() == :won }
-  is_due = shortcut == :grab or market.is_last_of_its_fish()
+  is_due = shortcut == :grab or market.has_none_to_spare()
   is_buying = market.needs(market.fish_on_block()) and is_due and market.can_afford()
   next = market.after(if is_buying { :buy } else { :pass }) else panic("the move is affordable")
   shortcut_wins(next, shortcut)

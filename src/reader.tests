@@ -14,7 +14,7 @@ pub data Model {
   fish: List<Text>,
   bidders: List<Bidder>,
   coins: Int,
-  missing: List<Text>,
+  missing: List<Text>,  // a fish for each crate that's still needed
   crates_bought: Int = 0,
   sales: List<Text> = [],  // such as "Otto 10", "You 4" or "nobody 0"
 }
@@ -42,10 +42,24 @@ pub fn read_board(board: Str) -> Model {
     fish: rows.map(row => row[1]),
     bidders,
     coins: first_number(intro.words().list()),
-    missing: list.words()
-      .map(word => "{word.trim_chars(ascii_set(",."))}")
-      .filter(word => word != "and"),
+    missing: read_list(list),
   }
+}
+
+// Reads "2 crab and tuna." as crab, crab and tuna.
+fn read_list(list: Str) -> List<Text> {
+  var crates = List<Text>(), count = 1
+  for word in list.words().filter(word => word != "and") {
+    if word.to_int() is some(number) {
+      expect number > 1
+      count = number
+    } else {
+      crates.grow_by(count, "{word.trim_chars(ascii_set(",."))}")
+      count = 1
+    }
+  }
+
+  crates
 }
 
 fn first_number(words: [Str]) -> Int {
@@ -53,6 +67,10 @@ fn first_number(words: [Str]) -> Int {
 }
 
 pub fn Model.is_over(self) -> Bool { @missing.is_empty() or @sales.size == @fish.size }
+
+fn Model.needed(self, fish: Str) -> Int { @missing.count(other => other == fish) }
+
+fn Model.left(self, fish: Str) -> Int { @fish[@sales.size..].count(other => other == fish) }
 
 fn Model.would_take(self, bidder: Bidder, called: Int) -> Bool {
   at = @sales.size
@@ -91,7 +109,7 @@ pub fn Model.sell(self, cook_wants_it: Bool) -> Model? {
     if called > @coins { return none }
     next.coins -= called
     next.crates_bought += 1
-    next.missing.retain(fish => fish != @fish[@sales.size])
+    if @missing.find(@fish[@sales.size]) is some(at) { next.missing.remove(at) }
     next.sales.push("You {called}")
   } else if @taker() is some(seat) {
     next.bidders[seat].coins -= called
@@ -128,7 +146,7 @@ pub fn Model.grabbing_wins(self) -> Bool {
 pub fn Model.waiting_wins(self) -> Bool {
   if @is_over() { return @missing.is_empty() }
   fish = @fish[@sales.size]
-  is_buying = @missing.has(fish) and @fish.find_last_where(other => other == fish) == @sales.size
+  is_buying = @missing.has(fish) and @left(fish) == @needed(fish)
   @sell(is_buying) is some(next) and next.waiting_wins()
 }
 
@@ -234,8 +252,16 @@ pub fn Model.check_prompt(self, prompt: Str) {
     return
   }
 
-  if @missing.first_where(fish => not @fish[@sales.size..].has(fish)) is some(gone) {
-    expect prompt.starts_with("The last {gone} has gone")
+  if @missing.first_where(fish => @left(fish) < @needed(fish)) is some(short) {
+    left = @left(short)
+    crates = if left == 1 { "crate of {short} is" } else { "crates of {short} are" }
+    expect prompt.starts_with(
+      if left == 0 {
+        "The last {short} has gone"
+      } else {
+        "Only {left} {crates} left, and you need {@needed(short)}.\n"
+      }
+    )
     return
   }
 
@@ -248,6 +274,10 @@ pub fn Model.check_block(self, block: Str) {
   lines = block.lines()
   expect lines[0].starts_with("Crate {at + 1} of {@fish.size}: {@fish[at]}")
   expect lines[0].contains("on your list") == @missing.has(@fish[at])
+
+  needed = @needed(@fish[at])
+  expect lines[0].ends_with(", and none to spare") == (needed >= 2 and @left(@fish[at]) == needed)
+  expect lines[lines.size - 2].cut_text(", and need ").1.map(list => read_list(list)) == @missing
   for seat, bidder in @bidders { @check_stance(bidder, lines[seat + 1]) }
 
   price = @stopping_price()
@@ -322,5 +352,5 @@ pub fn check_explanation(explanation: Str, ledger: Str) {
 
 // Whether the cook has all that they need, or can't get it because a fish has sold out.
 pub fn Model.is_decided(self) -> Bool {
-  @missing.is_empty() or @missing.any(fish => not @fish[@sales.size..].has(fish))
+  @missing.is_empty() or @missing.any(fish => @left(fish) < @needed(fish))
 }

@@ -19,6 +19,16 @@ pub fn small_auction() -> Auction {
   }
 }
 
+// The list counts three of the four crates of crab, and the cook can pay for everything.
+pub fn crab_feast() -> Auction {
+  Auction {
+    crates: [:crab, :crab, :crab, :crab, :tuna],
+    rivals: [rival("Marta", 20, [(:crab, 2)])],
+    purse: 20,
+    list: [:crab, :crab, :crab, :tuna],
+  }
+}
+
 pub fn after(auction: Auction, moves: [Move]) -> Market {
   var market = Market(auction)
   for move in moves { expect market.settle(move) }

@@ -13,7 +13,13 @@ fn listed(words: [Text]) -> Text {
   "{words[..words.size - 1].join(", ")} and {words[words.size - 1]}"
 }
 
-fn fish_names(fish: [Fish]) -> Text { listed(fish.map(each => "{each}")) }
+// What the cook still needs, as in "3 crab, squid and tuna".
+fn shopping_list(market: Market) -> Text {
+  listed(market.missing_fish().map(fish => {
+    count = market.crates_needed(fish)
+    if count > 1 { "{count} {fish}" } else { "{fish}" }
+  }))
+}
 
 // As in "crate 4" or "crates 2, 4 and 6".
 fn crate_numbers(positions: [Size]) -> Text {
@@ -43,7 +49,7 @@ pub fn board(market: Market) -> Text {
   }
 
   [
-    "You start with {coins(auction.purse)}. Your list (*): {fish_names(auction.list)}.",
+    "You start with {coins(auction.purse)}. Your list (*): {shopping_list(Market(auction))}.",
     "",
     "The crates in order, and the price at which each rival usually takes one:",
     indented_table(rows, [1]),
@@ -86,6 +92,8 @@ pub fn block(market: Market) -> Text {
     ""
   } else if market.is_last_of_its_fish() {
     ", on your list, and the last one"
+  } else if market.has_none_to_spare() {
+    ", on your list, and none to spare"
   } else {
     ", on your list"
   }
@@ -115,7 +123,7 @@ pub fn block(market: Market) -> Text {
     "Crate {market.turn() + 1} of {market.auction.crates.size}: {fish}{note}",
     indented_table(rows, [0, 2]),
     " {fall}!",
-    "{taker} You have {coins(market.cook_coins())}, and need {fish_names(market.missing_fish())}.",
+    "{taker} You have {coins(market.cook_coins())}, and need {shopping_list(market)}.",
     choice,
   ].join("\n")
 }
@@ -194,6 +202,16 @@ pub fn last_sale(market: Market) -> Text {
     none => "Nobody takes {crate}. The gulls get it."
     some(:cook) => "You take {crate} at {sale.price}, and have {coins(market.cook_coins())} left."
     some(:rival(seat)) => "{market.auction.rivals[seat].name} takes {crate} at {sale.price}, and has {coins(market.rival_coins(seat))} left."
+  }
+}
+
+// Tells a loser which fish has too few crates left.
+pub fn shortage(market: Market, fish: Fish) -> Text {
+  needed = market.crates_needed(fish)
+  match market.crates_left(fish) {
+    0 => "The last {fish} has gone, and you needed it."
+    1 => "Only 1 crate of {fish} is left, and you need {needed}."
+    left => "Only {left} crates of {fish} are left, and you need {needed}."
   }
 }
 

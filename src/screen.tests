@@ -1,5 +1,5 @@
 import ./auction { Auction }
-import ./samples { after, rival, small_auction }
+import ./samples { after, crab_feast, rival, small_auction }
 
 test "the board shows every crate, price, purse and temper" {
   expect board(Market(small_auction())) == """
@@ -90,5 +90,35 @@ test "a rival's other spending can be a single coin" {
     """
 }
 
-expect fish_names([:cod]) == "cod"
-expect fish_names([:cod, :eel, :tuna]) == "cod, eel and tuna"
+test "the board counts the whole list, and the block what's still needed" {
+  market = after(crab_feast(), [:buy])
+  expect board(market).contains("Your list (*): 3 crab and tuna.\n")
+  expect block(market).contains(", and need 2 crab and tuna.\n")
+  expect block(after(crab_feast(), [:buy, :buy])).contains(", and need crab and tuna.\n")
+}
+
+fn heading_after(moves: [market.Move]) -> Text { block(after(crab_feast(), moves)).lines()[0] }
+
+test heading_after {
+  []                  => "Crate 1 of 5: crab, on your list"
+  [:pass]             => "Crate 2 of 5: crab, on your list, and none to spare"
+  [:pass, :buy]       => "Crate 3 of 5: crab, on your list, and none to spare"
+  [:pass, :buy, :buy] => "Crate 4 of 5: crab, on your list, and the last one"
+  [:buy, :buy, :buy]  => "Crate 4 of 5: crab"
+}
+
+test "a loser is told how many crates are left, if any are" {
+  expect shortage(after(crab_feast(), [:pass, :pass]), :crab)
+    == "Only 2 crates of crab are left, and you need 3."
+  expect shortage(after(crab_feast(), [:pass, :buy, :pass]), :crab)
+    == "Only 1 crate of crab is left, and you need 2."
+  expect shortage(after(crab_feast(), [:pass, :buy, :buy, :pass]), :crab)
+    == "The last crab has gone, and you needed it."
+}
+
+fn printed_list(list: [Fish]) -> Text { shopping_list(Market(Auction { ..small_auction(), list })) }
+
+expect printed_list([:cod]) == "cod"
+expect printed_list([:cod, :eel, :tuna]) == "cod, eel and tuna"
+expect printed_list([:cod, :eel, :eel, :tuna, :tuna]) == "cod, 2 eel and 2 tuna"
+expect printed_list([:tuna, :cod, :tuna]) == "2 tuna and cod"

@@ -194,8 +194,8 @@ fn Session.hint(self) -> Text {
 }
 
 fn Session.prompt(self) -> Text {
-  if @market.sold_out_fish() is some(fish) {
-    return "The last {fish} has gone, and you needed it.\nType rewind to try another plan, or ask for a hint."
+  if @market.scarce_fish() is some(fish) {
+    return "{screen.shortage(@market, fish)}\nType rewind to try another plan, or ask for a hint."
   }
 
   if @market.status() == :playing { return screen.block(@market) }
