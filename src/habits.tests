@@ -122,8 +122,9 @@ test "any win by an overspend is explained by the ledger, and as the model does"
       Move.pass
     }))
 
-    explanation = overspends.find_overspend(ending).map(moment => screen.overspend(ending, moment))
-    if explanation is some(lines) { check_explanation(lines, screen.ledger(ending)) }
-    expect explanation == model.explain_win(plan).map(((_, lines)) => lines)
+    explanations =
+      overspends.find_overspends(ending).map(moment => screen.overspend(ending, moment))
+    for lines in explanations { check_explanation(lines, screen.ledger(ending)) }
+    expect explanations == model.explain_win(plan).map(((_, lines)) => lines)
   }
 }

@@ -7,7 +7,7 @@ import ./plans
 pub type Offer {
   pub readonly auction: Auction,
   pub readonly solution: List<Move>,
-  pub readonly overspend: Overspend,
+  pub readonly overspends: List<Overspend>,
 }
   // Nobody starts with more than 999 coins, and 999 would pay for every crate at any price.
   claim @auction.purse <= 999 and every rival in @auction.rivals { rival.purse <= 999 }
@@ -19,13 +19,9 @@ pub type Offer {
 
   claim not plans.grabbing_wins(Market(@auction))
 
-  // The overspend is one that the solution really brings about, and none pays off sooner.
-  claim overspends.has_overspend(plans.outcome(Market(@auction), @solution), @overspend)
-  claim every other: Overspend {
-    if overspends.has_overspend(plans.outcome(Market(@auction), @solution), other) {
-      @overspend.bargain <= other.bargain
-    }
-  }
+  // Somebody overspends in the solution, and each rival who does is listed at their first bargain.
+  claim @overspends.size >= 1
+  claim overspends.are_first_overspends(plans.outcome(Market(@auction), @solution), @overspends)
 
   // No plan would win if the rivals couldn't overspend.
   claim not plans.is_winnable(Market(with_deep_purses(@auction)))
@@ -39,10 +35,11 @@ pub fn check(take auction: Auction) -> Offer {
   start = Market(auction)
   if plans.shortcut_wins(start, :grab) { fail Flaw.grabbing_wins }
   solution = plans.find_plan(start) else fail Flaw.unaffordable
-  overspend = overspends.find_overspend(plans.follow(start, solution)) else fail Flaw.no_overspend
+  moments = overspends.find_overspends(plans.follow(start, solution))
+  if moments.is_empty() { fail Flaw.no_overspend }
   if not plans.is_only_plan(start, solution) { fail Flaw.several_plans }
   if plans.find_plan(Market(with_deep_purses(auction))) is not none { fail Flaw.no_overspend }
-  Offer { auction, solution, overspend }
+  Offer { auction, solution, overspends: moments }
 }
 
 // Otherwise a deep purse could run short, or be less than a rival really has.

@@ -3,7 +3,7 @@ import ./samples { after, rival, small_auction }
 test "a fair auction comes with its solution, and the overspend that it turns on" {
   offer = check(small_auction())
   expect offer.solution == [:pass, :buy, :pass, :buy]
-  expect offer.overspend == Overspend { seat: 0, lure: 0, bargain: 1 }
+  expect offer.overspends == [Overspend { seat: 0, lure: 0, bargain: 1 }]
 }
 
 test "an auction is refused if the list can't be paid for" {
@@ -46,7 +46,7 @@ test "an auction is refused if the plan would win even against rich rivals" {
     list: [:cod, :crab],
   }
 
-  expect overspends.find_overspend(after(auction, [:pass, :buy, :buy])) is not none
+  expect not overspends.find_overspends(after(auction, [:pass, :buy, :buy])).is_empty()
   expect check(auction) fails :no_overspend
 }
 

@@ -1,4 +1,4 @@
-// Finds the overspend that the lines that explain a win describe.
+// Finds the overspends that the lines that explain a win describe.
 import ./auction { opening_price }
 import ./market { Market, paid }
 
@@ -41,13 +41,47 @@ pub spec fn has_overspend(market: Market, moment: Overspend) -> Bool {
       > before.cook_price()
 }
 
-// Returns the overspend with the earliest bargain, or none if the ledger shows none.
-pub fn find_overspend(market: Market) -> Overspend? {
-  claim if result is some(found) { has_overspend(market, found) }
-  claim every other: Overspend {
-    if has_overspend(market, other) { result is some(found) and found.bargain <= other.bargain }
+// Whether a rival was given a lure before the other had been given any.
+spec fn was_lured_sooner(market: Market, seat: Size, other: Size) -> Bool {
+  any at in 0..market.turn() {
+    was_given_up(market, at, seat)
+      and every earlier in 0..=at { not was_given_up(market, earlier, other) }
+  }
+}
+
+spec fn comes_before(market: Market, first: Overspend, second: Overspend) -> Bool {
+  first.bargain < second.bargain
+    or (first.bargain == second.bargain and was_lured_sooner(market, first.seat, second.seat))
+}
+
+// Whether these are the first overspend of every rival who has one, once each and in order.
+pub spec fn are_first_overspends(market: Market, moments: [Overspend]) -> Bool {
+  are_real = every moment in moments { has_overspend(market, moment) }
+  are_complete = every other: Overspend {
+    if has_overspend(market, other) {
+      any moment in moments {
+        moment.seat == other.seat and moment.bargain <= other.bargain
+      }
+    }
   }
 
+  are_real and are_complete and are_in_order(market, moments)
+}
+
+spec fn are_in_order(market: Market, moments: [Overspend]) -> Bool {
+  every at, moment in moments {
+    every earlier in moments[..at] {
+      earlier.seat != moment.seat and comes_before(market, earlier, moment)
+    }
+  }
+}
+
+// Returns each rival's first overspend, in the order of their bargains. At one bargain, the rivals
+// come in the order in which they were first given a lure.
+pub fn find_overspends(market: Market) -> List<Overspend> {
+  claim are_first_overspends(market, result)
+
+  var found = List<Overspend>()
   var lures = Map<Size, Size>()  // By seat, the latest crate given up to a rival.
   for turn, sale in market.ledger {
     invariant every seat, lure in lures { is_latest_lure(market, seat, lure, turn) }
@@ -57,9 +91,13 @@ pub fn find_overspend(market: Market) -> Overspend? {
       }
     }
 
-    // No overspend has paid off yet, so the first that's found is the earliest.
+    // Every rival who has overspent so far has been found, so a new one is found at their first.
     invariant every other: Overspend {
-      if has_overspend(market, other) { other.bargain >= turn }
+      if has_overspend(market, other) and other.bargain < turn {
+        any moment in found {
+          moment.seat == other.seat and moment.bargain <= other.bargain
+        }
+      }
     }
 
     before = market.as_of(turn)
@@ -68,14 +106,15 @@ pub fn find_overspend(market: Market) -> Overspend? {
       none => {}
       some(:rival(seat)) => lures[seat] = turn
       some(:cook) => for seat, lure in lures {
+        if found.any(moment => moment.seat == seat) { continue }
         coins_without_lure = before.rival_coins(seat) + market.ledger[lure].price
         wish = min(before.wish(seat), min(coins_without_lure, opening_price))
-        if wish > before.cook_price() { return Overspend { seat, lure, bargain: turn } }
+        if wish > before.cook_price() { found.push(Overspend { seat, lure, bargain: turn }) }
       }
     }
   }
 
-  none
+  found
 }
 
 // Where the rest of the rival's purse was when the bargain came up, apart from the lure's price.

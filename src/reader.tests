@@ -176,27 +176,34 @@ pub fn Model.rival_to_watch(self, plan: Str, first_choice: Str) -> Text? {
   named
 }
 
-// The rival who overspent on the way to a win, and the lines that say so, or none if nobody did. It
-// gives each lured rival their coins back, and sees whether the price would have stopped any
-// higher.
-pub fn Model.explain_win(self, plan: Str) -> (Text, Text)? {
-  var model = copy self, lures = Map<Size, (Int, Int)>()  // By seat, a crate and its price.
+// Each rival who overspent on the way to a win, and the lines that say so. It gives each lured
+// rival their coins back, and sees whether the price would have stopped any higher.
+pub fn Model.explain_win(self, plan: Str) -> List<(Text, Text)> {
+  var explained = List<(Text, Text)>(), waiting = List<Size>()  // The seats, as first lured.
+  var model = copy self, lures = Map<Size, (Int, Int)>()        // By seat, a crate and its price.
   for at, letter in plan.bytes {
     price = model.stopping_price()
     is_chance = model.missing.has(@fish[at]) and price <= model.coins
-    if is_chance and letter == 'p' and model.taker() is some(seat) { lures[seat] = (at + 1, price) }
-    for seat, (lure, lure_price) in lures {
+    if is_chance and letter == 'p' and model.taker() is some(seat) {
+      if not lures.has(seat) { waiting.push(seat) }
+      lures[seat] = (at + 1, price)
+    }
+
+    for seat in copy waiting {
+      (lure, lure_price) = lures.get(seat) else panic("the rival was lured")
       var refunded = copy model
       refunded.bidders[seat].coins += lure_price
       if is_chance and letter == 'b' and refunded.stopping_price() > price {
-        return (@bidders[seat].name, model.explain_purse(model.bidders[seat], lure, lure_price))
+        lines = model.explain_purse(model.bidders[seat], lure, lure_price)
+        explained.push((@bidders[seat].name, lines))
+        waiting.retain(other => other != seat)
       }
     }
 
     model = model.sell(letter == 'b') else panic("the cook can pay for the plan")
   }
 
-  none
+  explained
 }
 
 // Says where a rival's coins have gone, if the cook buys the crate on the block.

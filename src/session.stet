@@ -167,7 +167,7 @@ spec fn Session.is_true_hint(self, text: Str) -> Bool {
   }
 
   plan = plans.find_plan(@market) else return false
-  seat = hints.rival_to_watch(@market, plan, @offer.overspend.seat)
+  seat = hints.rival_to_watch(@market, plan, @offer.overspends[0].seat)
     else return text == "You can still win from here."
   hints.purse_matters(@market, plan, seat)
     and text == "You can still win from here. Watch {@market.auction.rivals[seat].name}'s purse."
@@ -188,7 +188,7 @@ fn Session.hint(self) -> Text {
   }
 
   plan = plans.find_plan(@market) else panic("this turn is winnable")
-  seat = hints.rival_to_watch(@market, plan, first_choice: @offer.overspend.seat)
+  seat = hints.rival_to_watch(@market, plan, first_choice: @offer.overspends[0].seat)
     else return "You can still win from here."
   "You can still win from here. Watch {@market.auction.rivals[seat].name}'s purse."
 }
@@ -204,7 +204,7 @@ fn Session.prompt(self) -> Text {
   // about.
   proof plans.every_win_is_the_solution(@market, @offer.solution)
   """
-    {screen.overspend(@market, @offer.overspend)}
+    {screen.overspend(@market, @offer.overspends[0])}
     Your list is complete, with {screen.coins(@market.cook_coins())} to spare. Dinner is served!
     Type next for another auction.
     """

@@ -29,7 +29,7 @@ test "wherever the player stands, a hint names a rival who matters, or the crate
   set_time_limit(120s)
   var game = Session(each(1..=17))
   model = read_board(screen.board(game.market))
-  (first_choice, _) = model.explain_win(model.winning_plans()[0]) else panic("somebody overspends")
+  (first_choice, _) = model.explain_win(model.winning_plans()[0])[0]
   compare_all_hints(edit game, model, first_choice, last_chance: 0)
 }
 
@@ -37,7 +37,7 @@ test "a winner is told of the overspend that the model finds" {
   set_time_limit(120s)
   var game = Session(each(1..=17))
   model = read_board(screen.board(game.market))
-  (_, explanation) = model.explain_win(model.winning_plans()[0]) else panic("somebody overspends")
+  (_, explanation) = model.explain_win(model.winning_plans()[0])[0]
   answer = game.respond(:moves(game.offer.solution)) else panic("a win doesn't end the game")
   expect answer.contains("\n\n{explanation}\nYour list is complete")
   check_explanation(explanation, screen.ledger(game.market))
