@@ -34,7 +34,7 @@ const names: List<Text> = ["Marta", "Otto", "Ines", "Bram", "Yuki", "Dara", "Pav
 const max_attempts = 1_000_000
 
 // Whether the solution is beyond a player who waits for the last crates, or ignores the tempers.
-spec fn takes_thought(found: Offer) -> Bool {
+pub spec fn takes_thought(found: Offer) -> Bool {
   auction = found.auction
   calm = auction.rivals.map(rival => Rival { ..rival, temper: :steady })
   not plans.waiting_wins(Market(auction))
@@ -131,7 +131,7 @@ fn least_purse(take auction: Auction) -> Int? {
 }
 
 // Turns down auctions that are fair but dull.
-fn is_interesting(found: Offer, level: Level) -> Bool {
+pub fn is_interesting(found: Offer, level: Level) -> Bool {
   claim if result { takes_thought(found) }
 
   auction = found.auction

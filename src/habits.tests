@@ -101,6 +101,7 @@ test "any auction plays as printed, offered or not" (
   _ = compare_all_plays(start, model)
   expect plans.shortcut_wins(start, :grab) == model.grabbing_wins()
   expect plans.shortcut_wins(start, :wait) == model.waiting_wins()
+  expect plans.count_plays(start, limit: 200) == model.plays()
   if plans.find_plan(start) is some(plan) {
     expect plans.is_only_plan(start, plan) == (model.winning_plans().size == 1)
   }

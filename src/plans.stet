@@ -150,6 +150,32 @@ pub fn is_only_plan(market: Market, plan: [Move]) -> Bool {
   find_plan_from(market, other) is none and is_only_plan(next, plan[1..])
 }
 
+// How many series of passes, and buys that the cook can pay for, lead from here to a win or a loss.
+pub spec fn play_count(market: Market) -> Int {
+  decreases market.auction.crates.size - market.turn()
+
+  claim result >= 1
+
+  if market.status() != :playing { return 1 }
+  passing = if market.after(:pass) is some(next) { play_count(next) } else { 0 }
+  buying = if market.after(:buy) is some(next) { play_count(next) } else { 0 }
+  passing + buying
+}
+
+// Counts the plays from here, and stops once it has reached the limit.
+pub fn count_plays(market: Market, limit: Size) -> Size {
+  decreases market.auction.crates.size - market.turn()
+
+  claim result == min(play_count(market), limit)
+
+  if limit == 0 { return 0 }
+  if market.status() != :playing { return 1 }
+  var count = 0
+  if market.after(:pass) is some(next) { count += count_plays(next, limit) }
+  if market.after(:buy) is some(next) { count += count_plays(next, limit - count) }
+  count
+}
+
 // Ways to shop without planning.
 pub type Shortcut =
   | grab  // buy each needed fish at the first chance

@@ -1,5 +1,5 @@
 import ./auction { Auction }
-import ./samples { after, rival, small_auction }
+import ./samples { after, crab_feast, rival, small_auction }
 
 test "the search finds the one way through, and knows when it has been missed" {
   start = Market(small_auction())
@@ -57,4 +57,11 @@ test "waiting fails if the last crate is the dear one" {
 
   rivals = [rival("Anxious", 30, [(:cod, 4)], :anxious(9))]
   expect not shortcut_wins(Market(Auction { ..small_auction(), rivals }), :wait)
+}
+
+test "a play ends at a win or a loss, and has no buy that the cook can't pay for" {
+  // Six ways to pass two crates of crab, and five to get enough, each with or without the tuna.
+  expect count_plays(Market(crab_feast()), limit: 99) == 16
+  expect count_plays(Market(crab_feast()), limit: 15) == 15
+  expect count_plays(Market(Auction { ..crab_feast(), purse: 0 }), limit: 99) == 1
 }

@@ -137,6 +137,12 @@ pub fn Model.winning_plans(self) -> List<Text> {
   plans
 }
 
+// How many ways there are to play on until the cook has won or lost.
+pub fn Model.plays(self) -> Int {
+  if @is_decided() { return 1 }
+  [true, false].filter_map(is_buying => @sell(is_buying)).sum(next => next.plays())
+}
+
 pub fn Model.grabbing_wins(self) -> Bool {
   if @is_over() { return @missing.is_empty() }
   next = @sell(@missing.has(@fish[@sales.size])) else @sell(false) else panic("passing is free")
