@@ -1,11 +1,13 @@
 // Makes the banquets: longer auctions with a bigger list, and too many plays to try them all.
+import random
 import ./auction { Auction, Fish, Price, Rival, Want }
-import ./generator
+import ./generator { Number }
 import ./market { Market }
 import ./offers { Offer }
 import ./overspends
 import ./plans
 
+const crate_count = 14
 const min_plays = 200
 
 // Whether a banquet has at least 200 plays, and two different rivals overspend in the one that
@@ -19,8 +21,70 @@ pub spec fn is_deep(found: Offer) -> Bool {
     and overspends.has_overspend(ending, found.overspends[1])
 }
 
+// A number always gives the same banquet.
+pub fn offer(number: Number) -> Offer {
+  claim terminates
+  claim generator.takes_thought(result) and is_deep(result)
+
+  found = if number == 1 { check(first_banquet()) } else { search(number, generator.max_attempts) }
+  found else panic("every number has a banquet that's fit to offer")
+}
+
+// About one attempt in 50 succeeds, so even the unluckiest of all the numbers should need only some
+// 2,300. That's what keeps every banquet within a few seconds, and it's easily lost: with poorer
+// rivals, or fewer wants, hardly any draw has enough plays.
+fn search(number: Number, attempts: Size) -> Offer? {
+  claim if result is some(found) { generator.takes_thought(found) and is_deep(found) }
+
+  var rng = random.new(number)
+  for _ in 0..attempts {
+    if attempt(edit rng) is some(found) { return found }
+  }
+
+  none
+}
+
+fn attempt(edit rng: random.Rng) -> Offer? {
+  var auction = draw_banquet(edit rng)
+  if not auction.crates.all(fish => generator.is_wanted(auction, fish)) { return none }
+  auction.purse = try generator.least_purse(auction)
+  exact = try check(auction)
+
+  // Spare coins keep the purse from giving away the bill, but they often let a second play win.
+  auction.purse += rng.below(3)
+  check(auction) else exact
+}
+
+fn draw_banquet(edit rng: random.Rng) -> Auction {
+  fish = rng.sample(Fish.all, 4)
+
+  // Three crates of one fish and two others, or two each of two fish and one other.
+  list = fish[..3] + [fish[0], fish[rng.below(2)]]
+
+  // Every fish comes up, and a needed one with a crate to spare, so that there's always a choice.
+  var crates = fish + list
+  while crates.size < crate_count { crates.push(fish[rng.below(fish.size)]) }
+  rng.shuffle(edit crates)
+
+  var tempers = generator.draw_each_temper(edit rng)
+  rng.shuffle(edit tempers)
+
+  var rivals = List<Rival>()
+  for seat, name in rng.sample(generator.names, tempers.size) {
+    var prices = List<Want>()
+    for wanted in rng.sample(fish, 3) {
+      prices.push(Want { fish: wanted, price: rng.between(4, 15) })
+    }
+
+    rivals.push(Rival { name, purse: rng.between(28, 42), wants: prices, temper: tempers[seat] })
+  }
+
+  // `attempt` cuts this purse down.
+  Auction { crates, rivals, purse: 60, list: list.sorted_by(each => Int(each)) }
+}
+
 // A banquet has to pass every check that a head chef's auction does, and be deep too.
-pub fn check(auction: Auction) -> Offer? {
+fn check(auction: Auction) -> Offer? {
   claim if result is some(found) {
     found.auction == auction and generator.takes_thought(found) and is_deep(found)
   }
@@ -32,7 +96,7 @@ pub fn check(auction: Auction) -> Offer? {
 }
 
 // The owner chose this board.
-pub fn first_banquet() -> Auction {
+fn first_banquet() -> Auction {
   Auction {
     crates: [
       :cod,

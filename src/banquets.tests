@@ -11,3 +11,51 @@ test "banquet 1 passes the checks, and three rivals overspend in it" {
 test "a head chef's auction is too shallow for a banquet" {
   expect check(generator.offer(each(10..=14)).auction) is none
 }
+
+test "a number always gives the same banquet, and the next number another" {
+  expect offer(1).auction == first_banquet()
+  expect offer(2) == offer(2)
+  expect offer(2).auction != offer(3).auction
+}
+
+// Checks all that the ticket promises of a banquet, by the model's reading of its board.
+fn check_promises(number: Number) {
+  auction = offer(number).auction
+  expect (auction.crates.size, auction.rivals.size) == (14, 4)
+  expect (auction.list.size, Set.of(auction.list).size) == (5, 3)
+
+  board = screen.board(Market(auction))
+  for temper in ["stubborn", "rash", "anxious", "jealous"] {
+    expect board.count(" {temper}: ") == 1
+  }
+
+  model = read_board(board)
+  expect model.plays() >= 200
+
+  winners = model.winning_plans()
+  expect winners.size == 1
+  expect model.explain_win(winners[0]).size >= 2
+  expect not model.grabbing_wins()
+  expect not model.waiting_wins()
+  expect not model.without_tempers().winning_plans().has(winners[0])
+  expect model.with_rich_rivals().winning_plans().is_empty()
+}
+
+test "the first banquets and the last keep every promise" {
+  set_time_limit(120s)
+  check_promises(each(1, 2, 3, 4, 5, 6, 7, 8, Int.max_value()))
+}
+
+test "any banquet keeps every promise" (number: Number) {
+  set_time_limit(120s)
+  check_promises(number)
+}
+
+test "a banquet takes few attempts, so that it's soon ready" {
+  set_time_limit(120s)
+  expect search(each(2..=30), attempts: 400) is not none
+}
+
+test "200 plays are enough" {
+  expect read_board(screen.board(Market(offer(99).auction))).plays() == 200
+}

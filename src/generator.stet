@@ -26,12 +26,14 @@ pub table level_of(number: Number) -> Level {
   else    => :old_salt
 }
 
-const names: List<Text> = ["Marta", "Otto", "Ines", "Bram", "Yuki", "Dara", "Pavel", "Nell", "Kofi"]
+pub const names: List<Text> = [
+  "Marta", "Otto", "Ines", "Bram", "Yuki", "Dara", "Pavel", "Nell", "Kofi",
+]
 
 // An old salt's auction is the rarest, at about one attempt in 10,000. The chance that a number
 // needs this many is then below 1 in 10^40, and there are fewer than 10^19 numbers. So running out
 // means that a change has made a level's demands too hard to meet.
-const max_attempts = 1_000_000
+pub const max_attempts = 1_000_000
 
 // Whether the solution is beyond a player who waits for the last crates, or ignores the tempers.
 pub spec fn takes_thought(found: Offer) -> Bool {
@@ -95,16 +97,20 @@ fn draw_auction(edit rng: random.Rng, number: Number) -> Auction {
   Auction { crates, rivals, purse: 12 * level.list, list: list.sorted_by(each => Int(each)) }
 }
 
-// One for each seat. Auctions 2 to 5 introduce the kinds in order.
-fn draw_tempers(edit rng: random.Rng, number: Number) -> List<Temper> {
-  level = level_of(number)
-  kinds: List<Temper> = [
+// One of each kind other than steady.
+pub fn draw_each_temper(edit rng: random.Rng) -> List<Temper> {
+  [
     :stubborn(rng.between(2, 4)),
     :rash(rng.between(13, 18)),
     :anxious(rng.between(4, 8)),
     :jealous(rng.between(2, 4)),
   ]
+}
 
+// One for each seat. Auctions 2 to 5 introduce the kinds in order.
+fn draw_tempers(edit rng: random.Rng, number: Number) -> List<Temper> {
+  level = level_of(number)
+  kinds = draw_each_temper(edit rng)
   first = if level.tempers > 1 { rng.below(kinds.size) } else { (number - 2).floor_mod(kinds.size) }
   var tempers = List.filled_by(level.tempers, at => kinds[(first + at) % kinds.size])
   tempers.grow_to(level.rivals, :steady)
@@ -112,12 +118,12 @@ fn draw_tempers(edit rng: random.Rng, number: Number) -> List<Temper> {
   tempers
 }
 
-fn is_wanted(auction: Auction, fish: Fish) -> Bool {
+pub fn is_wanted(auction: Auction, fish: Fish) -> Bool {
   auction.rivals.any(rival => rival.usual_price(fish) is not none)
 }
 
 // The smallest purse that can fill the list, or none if even the auction's own can't.
-fn least_purse(take auction: Auction) -> Int? {
+pub fn least_purse(take auction: Auction) -> Int? {
   var least: Int? = none
   loop {
     decreases auction.purse
