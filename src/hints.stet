@@ -14,8 +14,8 @@ spec fn ranks_first(market: Market, seat: Size, other: Size) -> Bool {
 }
 
 // Returns the seat of the rival to watch, or none if no rival's purse matters to the plan.
-pub fn rival_to_watch(market: Market, plan: [Move], first_choice: Size) -> Size? {
-  require first_choice < market.auction.rivals.size
+pub fn rival_to_watch(market: Market, plan: [Move], favorites: [Size]) -> Size? {
+  require every seat in favorites { seat < market.auction.rivals.size }
   proved require plans.is_winning(market, plan)
 
   // The player is never sent to a purse that makes no difference, and is told of one if any does.
@@ -24,17 +24,25 @@ pub fn rival_to_watch(market: Market, plan: [Move], first_choice: Size) -> Size?
     every seat in 0..market.auction.rivals.size { not purse_matters(market, plan, seat) }
   }
 
-  // It's the first choice if possible, and otherwise the richest, with a tie to the earlier seat.
-  claim if purse_matters(market, plan, first_choice) { result == first_choice }
-  claim if result is some(named) and named != first_choice {
+  // It's the first favorite whose purse matters, and otherwise the richest, with a tie to the
+  // earlier seat.
+  claim every at, seat in favorites {
+    is_first = every earlier in favorites[..at] { not purse_matters(market, plan, earlier) }
+    if is_first and purse_matters(market, plan, seat) { result == seat }
+  }
+
+  claim if result is some(named) and not favorites.has(named) {
     every seat in 0..market.auction.rivals.size {
       if purse_matters(market, plan, seat) { ranks_first(market, named, seat) }
     }
   }
 
+  for seat in favorites {
+    if not plans.wins(market.with_deep_purse(seat), plan) { return seat }
+  }
+
   var richest: Size? = none
   for seat in 0..market.auction.rivals.size {
-    invariant first_choice >= seat or not purse_matters(market, plan, first_choice)
     invariant if richest is some(best) { best < seat and purse_matters(market, plan, best) }
     invariant every earlier in 0..seat {
       if purse_matters(market, plan, earlier) {
@@ -43,7 +51,6 @@ pub fn rival_to_watch(market: Market, plan: [Move], first_choice: Size) -> Size?
     }
 
     if plans.wins(market.with_deep_purse(seat), plan) { continue }
-    if seat == first_choice { return seat }
     if richest is not some(best) or market.rival_coins(seat) > market.rival_coins(best) {
       richest = seat
     }

@@ -167,7 +167,7 @@ spec fn Session.is_true_hint(self, text: Str) -> Bool {
   }
 
   plan = plans.find_plan(@market) else return false
-  seat = hints.rival_to_watch(@market, plan, @offer.overspends[0].seat)
+  seat = hints.rival_to_watch(@market, plan, [@offer.overspends[0].seat])
     else return text == "You can still win from here."
   hints.purse_matters(@market, plan, seat)
     and text == "You can still win from here. Watch {@market.auction.rivals[seat].name}'s purse."
@@ -188,7 +188,7 @@ fn Session.hint(self) -> Text {
   }
 
   plan = plans.find_plan(@market) else panic("this turn is winnable")
-  seat = hints.rival_to_watch(@market, plan, first_choice: @offer.overspends[0].seat)
+  seat = hints.rival_to_watch(@market, plan, favorites: [@offer.overspends[0].seat])
     else return "You can still win from here."
   "You can still win from here. Watch {@market.auction.rivals[seat].name}'s purse."
 }
