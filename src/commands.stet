@@ -12,6 +12,7 @@ pub type Command =
   | hint
   | next
   | auction(Number)
+  | banquet(Number)
   | help
   | quit
 
@@ -20,6 +21,7 @@ pub table Mistake | message: Str {
   named_price     | "The price stops by itself at the last safe moment, so just type buy."
   bad_rewind      | "Type rewind to start over, or add a crate's number, as in: rewind 3"
   bad_auction     | "Type auction and a number from 1 up, as in: auction 7"
+  bad_banquet     | "Type banquet and a number from 1 up, as in: banquet 3"
 }
 
 pub fn parse(line: [u8]) -> Command {
@@ -35,16 +37,18 @@ pub fn parse(line: [u8]) -> Command {
     ["rewind" | "r", ..] => fail Mistake.bad_rewind
     ["hint"] => :hint
     ["next"] => :next
-    ["auction", digits] => :auction(
-      Number.of(digits.to_int() else fail Mistake.bad_auction) else fail Mistake.bad_auction
-    )
+    ["auction", digits] => :auction(parse_number(digits) else fail Mistake.bad_auction)
     ["auction", ..] => fail Mistake.bad_auction
+    ["banquet", digits] => :banquet(parse_number(digits) else fail Mistake.bad_banquet)
+    ["banquet", ..] => fail Mistake.bad_banquet
     ["help" | "rules" | "?"] => :help
     ["quit" | "exit" | "q"] => :quit
     ["buy" | "b", price] if price.to_int() is not none => fail Mistake.named_price
     else => :moves(words.map(word => parse_move(word)))
   }
 }
+
+fn parse_number(digits: Str) -> Number? { Number.of(try digits.to_int()) }
 
 fn parse_move(word: Str) -> Move {
   match word {
@@ -58,6 +62,7 @@ expect parse("  Buy\t") == :moves([:buy])
 expect parse("p b pass") == :moves([:pass, :buy, :pass])
 expect parse(" ") == :look
 expect parse("auction 7") == :auction(7)
+expect parse("Banquet 3") == :banquet(3)
 expect parse("r") == :rewind(1)
 expect parse("rewind 3") == :rewind(3)
 expect parse(each("rewind x", "rewind 1 2")) fails :bad_rewind
@@ -75,3 +80,5 @@ expect parse(
     "auction 9223372036854775808",
   )
 ) fails :bad_auction
+
+expect parse(each("banquet", "banquet -1", "banquet 9223372036854775808")) fails :bad_banquet

@@ -1,9 +1,11 @@
 // One sitting at the game. It takes commands and returns what to print, and uses no ports.
+import ./banquets
 import ./commands { Command }
 import ./generator { Number }
 import ./hints
 import ./market { Market, Move }
 import ./offers { Offer }
+import ./overspends { Overspend }
 import ./plans
 import ./screen
 
@@ -17,7 +19,7 @@ pub const welcome = """
   """
 
 const help = """
-  Get one crate of each fish on your list. Every auction can be won.
+  Get every crate that's on your list. Every auction and banquet can be won.
   - A crate opens at 25, and falls a coin at a time. At 1 it's yours if you want
     it, and otherwise it goes unsold.
   - A rival's bid is their usual price, moved by their temper. It's never more
@@ -26,6 +28,9 @@ const help = """
     rivals, a tie goes to the one who is listed first.
   - A rival is denied when they bid on a crate, and you or another rival get it.
   - You may buy a fish that you don't need, just to deny it to a rival.
+  - A banquet is a longer auction, with 14 crates and a list of five, such as
+    "3 crab, squid and tuna". You lose as soon as too few of a fish are left.
+    Just one plan wins, and at least two rivals overspend in it.
 
   buy, b       take the crate on the block
   pass, p      let it go; a line such as "p b p" makes several moves
@@ -34,32 +39,49 @@ const help = """
   ledger       show every sale so far, and everyone's coins after it
   board        show the crates, and the rivals' habits
   hint         say whether you can still win, and where it went wrong
-  next         go on to the next auction
+  next         go on to the next auction, or in a banquet, the next banquet
   auction N    go to auction N
+  banquet N    go to banquet N
   quit         leave
   An empty line shows the crate on the block again.
   """
 
-pub type Session { number: Number, offer: Offer, market: Market }
+pub type Series = auction | banquet
+
+pub type Session { series: Series, number: Number, offer: Offer, market: Market }
   // The player is in the auction that was checked, and every sale in it has followed the rules.
   claim @market.auction == @offer.auction
   claim @market.is_fairly_played()
+  claim if @series == :banquet { banquets.is_deep(@offer) }
 
-pub fn Session.new(number: Number) -> Session {
-  claim result.number == number and result.offer == generator.offer(number)
+pub fn Session.new(series: Series, number: Number) -> Session {
+  claim result.series == series and result.number == number
+  claim if series == :auction { result.offer == generator.offer(number) }
+  claim if series == :banquet { result.offer == banquets.offer(number) }
   claim result.market.ledger.is_empty()
 
-  offer = generator.offer(number)
-  Session { number, market: Market(offer.auction), offer }
+  offer = match series {
+    :auction => generator.offer(number)
+    :banquet => banquets.offer(number)
+  }
+
+  Session { series, number, market: Market(offer.auction), offer }
 }
 
 pub fn Session.overview(self) -> Text {
-  title = "=== Auction {@number}: {generator.level_of(@number).title} ==="
+  title = match @series {
+    :auction => "=== Auction {@number}: {generator.level_of(@number).title} ==="
+    :banquet => "=== Banquet {@number} ==="
+  }
+
   "{title}\n{screen.board(@market)}\n\n{@prompt()}"
 }
 
 spec fn Session.has_moved(self, before: Session, market: Market) -> Bool {
-  @number == before.number and @offer == before.offer and @market == market
+  @series == before.series
+    and @number == before.number
+    and @offer == before.offer
+    and @market == market
 }
 
 // Returns the answer to a command, or none if the player is leaving.
@@ -68,6 +90,7 @@ pub fn Session.respond(edit self, command: Command) -> Text? {
   // deeper than there are crates.
   claim terminates
   claim never panics except [
+    banquets.offer,
     generator.offer,
     generator.least_purse,
     generator.real_choices,
@@ -76,8 +99,9 @@ pub fn Session.respond(edit self, command: Command) -> Text? {
   ]
 
   // That list excuses a function whoever calls it, so the other commands mustn't call them at all.
-  claim if command is not (:next | :auction(_)) {
-    generator.offer never called
+  claim if command is not (:next | :auction(_) | :banquet(_)) {
+    banquets.offer never called
+      and generator.offer never called
       and generator.least_purse never called
       and generator.real_choices never called
       and plans.follow never called
@@ -93,8 +117,9 @@ pub fn Session.respond(edit self, command: Command) -> Text? {
     :moves(moves) => @has_moved(old self, plans.after_line(old @market, moves))
     :undo if sold > 0 => @has_moved(old self, (old @market).as_of(sold - 1))
     :rewind(crate) if 1 <= crate <= sold => @has_moved(old self, (old @market).as_of(crate - 1))
-    :next if old @number < Int.max_value() => self == Session(old @number + 1)
-    :auction(number) => self == Session(number)
+    :next if old @number < Int.max_value() => self == Session(old @series, old @number + 1)
+    :auction(number) => self == Session(:auction, number)
+    :banquet(number) => self == Session(:banquet, number)
     else => self == old self
   }
 
@@ -106,15 +131,16 @@ pub fn Session.respond(edit self, command: Command) -> Text? {
     :undo => @rewind(@market.turn())
     :rewind(crate) => @rewind(crate)
     :hint => @hint()
-    :next => @open(@number.checked_add(1) else return "This is the very last auction.")
-    :auction(number) => @open(number)
+    :next => @open(@series, @number.checked_add(1) else return "This is the very last {@series}.")
+    :auction(number) => @open(:auction, number)
+    :banquet(number) => @open(:banquet, number)
     :help => help
     :quit => none
   }
 }
 
-fn Session.open(edit self, number: Number) -> Text {
-  self = Session(number)
+fn Session.open(edit self, series: Series, number: Number) -> Text {
+  self = Session(series, number)
   @overview()
 }
 
@@ -124,7 +150,7 @@ fn Session.play(edit self, moves: [Move]) -> Text {
 
   var report = ""
   for at, move in moves {
-    invariant @number == old @number and @offer == old @offer
+    invariant @series == old @series and @number == old @number and @offer == old @offer
     invariant @market.auction == @offer.auction and @market.is_fairly_played()
     invariant plans.after_line(@market, moves[at..]) == plans.after_line(old @market, moves)
 
@@ -155,6 +181,18 @@ fn Session.rewind(edit self, crate: Int) -> Text {
   "Back to crate {crate}.\n\n{@prompt()}"
 }
 
+// A win at a banquet is explained by every rival who overspent, and at an auction by the first.
+fn Session.explained_overspends(self) -> [Overspend] {
+  claim result == if @series == :banquet { @offer.overspends } else { [@offer.overspends[0]] }
+
+  match @series {
+    :auction => @offer.overspends[..1]
+    :banquet => @offer.overspends
+  }
+}
+
+fn Session.overspenders(self) -> List<Size> { @explained_overspends().map(moment => moment.seat) }
+
 // Whether a hint tells the truth, in the very words that the player reads.
 spec fn Session.is_true_hint(self, text: Str) -> Bool {
   if @market.status() == :won { return text == @prompt() }
@@ -167,7 +205,7 @@ spec fn Session.is_true_hint(self, text: Str) -> Bool {
   }
 
   plan = plans.find_plan(@market) else return false
-  seat = hints.rival_to_watch(@market, plan, [@offer.overspends[0].seat])
+  seat = hints.rival_to_watch(@market, plan, @overspenders())
     else return text == "You can still win from here."
   hints.purse_matters(@market, plan, seat)
     and text == "You can still win from here. Watch {@market.auction.rivals[seat].name}'s purse."
@@ -188,7 +226,7 @@ fn Session.hint(self) -> Text {
   }
 
   plan = plans.find_plan(@market) else panic("this turn is winnable")
-  seat = hints.rival_to_watch(@market, plan, favorites: [@offer.overspends[0].seat])
+  seat = hints.rival_to_watch(@market, plan, favorites: @overspenders())
     else return "You can still win from here."
   "You can still win from here. Watch {@market.auction.rivals[seat].name}'s purse."
 }
@@ -200,13 +238,14 @@ fn Session.prompt(self) -> Text {
 
   if @market.status() == :playing { return screen.block(@market) }
 
-  // An offer has only one plan that wins, so its overspend is the one that the player brought
+  // An offer has only one plan that wins, so its overspends are the ones that the player brought
   // about.
   proof plans.every_win_is_the_solution(@market, @offer.solution)
+  explanations = @explained_overspends().map(moment => screen.overspend(@market, moment))
   """
-    {screen.overspend(@market, @offer.overspends[0])}
+    {explanations.join("\n\n")}
     Your list is complete, with {screen.coins(@market.cook_coins())} to spare. Dinner is served!
-    Type next for another auction.
+    Type next for another {@series}.
     """
 }
 

@@ -27,7 +27,7 @@ fn compare_all_hints(edit game: Session, model: Model, first_choice: Str, last_c
 
 test "wherever the player stands, a hint names a rival who matters, or the crate that lost it" {
   set_time_limit(120s)
-  var game = Session(each(1..=17))
+  var game = Session(:auction, each(1..=17))
   model = read_board(screen.board(game.market))
   (first_choice, _) = model.explain_win(model.winning_plans()[0])[0]
   compare_all_hints(edit game, model, first_choice, last_chance: 0)
@@ -35,7 +35,7 @@ test "wherever the player stands, a hint names a rival who matters, or the crate
 
 test "a winner is told of the overspend that the model finds" {
   set_time_limit(120s)
-  var game = Session(each(1..=17))
+  var game = Session(:auction, each(1..=17))
   model = read_board(screen.board(game.market))
   (_, explanation) = model.explain_win(model.winning_plans()[0])[0]
   answer = game.respond(:moves(game.offer.solution)) else panic("a win doesn't end the game")
@@ -66,7 +66,7 @@ fn type_moves(edit game: Session, edit history: List<Model>, moves: [Move]) {
 test "whatever is typed, the block and the ledger show what the model has" (steps: Steps) {
   set_time_limit(120s)
   number = each(9, 12)
-  start = Session(number)
+  start = Session(:auction, number)
   var game = copy start, history: List<Model> = [read_board(screen.board(game.market))]
   for step in steps {
     match step {
