@@ -338,3 +338,219 @@ test "a win at a banquet is explained for every rival who overspent" with scenar
       """
   })
 }
+
+test "passing a crate with none to spare loses a banquet, and a rewind rescues it" with scenarios {
+  with_game(() => {
+    expect banquet_answers("p p p p p p p p p\np\nhint\nrewind 4\nb\nledger\n") == """
+      Otto takes crate 1 (cod) at 14, and has 21 coins left.
+      Marta takes crate 2 (tuna) at 13, and has 11 coins left.
+      Nell takes crate 3 (squid) at 15, and has 13 coins left.
+      Nell takes crate 4 (crab) at 6, and has 7 coins left.
+      Otto takes crate 5 (squid) at 17, and has 4 coins left.
+      Marta takes crate 6 (sole) at 11, and has 0 coins left.
+      Kofi takes crate 7 (tuna) at 9, and has 24 coins left.
+      Nell takes crate 8 (crab) at 6, and has 1 coin left.
+      Otto takes crate 9 (cod) at 4, and has 0 coins left.
+
+      Crate 10 of 14: crab, on your list, and none to spare
+        Nell     1 coin  bids 1, all they have, but would pay 6
+        Otto    0 coins  doesn't want it
+        Marta   0 coins  wants it, but is broke
+        Kofi   24 coins  bids 5
+        25 24 23 22 21 20 19 18 17 16 15 14 13 12 11 10 9 8 7 6 5!
+      Kofi reaches for it. You have 35 coins, and need 3 crab, squid and tuna.
+      Buy at 5, or pass?
+      Kofi takes crate 10 (crab) at 5, and has 19 coins left.
+
+      Only 2 crates of crab are left, and you need 3.
+      Type rewind to try another plan, or ask for a hint.
+      No plan wins from here. It slipped away at crate 4, so type: rewind 4
+      Back to crate 4.
+
+      Crate 4 of 14: crab, on your list
+        Nell   13 coins  bids 6
+        Otto   21 coins  doesn't want it
+        Marta  11 coins  bids 6
+        Kofi   33 coins  bids 5
+        25 24 23 22 21 20 19 18 17 16 15 14 13 12 11 10 9 8 7 6!
+      Nell reaches for it. You have 35 coins, and need 3 crab, squid and tuna.
+      Buy at 6, or pass?
+      You take crate 4 (crab) at 6, and have 29 coins left.
+
+      Crate 5 of 14: squid, on your list
+        Nell   13 coins  bids 13, all they have, but would pay 17 (jealous)
+        Otto   21 coins  bids 17 (stubborn)
+        Marta  11 coins  bids 11, all they have, but would pay 17 (rash)
+        Kofi   33 coins  bids 11
+        25 24 23 22 21 20 19 18 17!
+      Otto reaches for it. You have 29 coins, and need 2 crab, squid and tuna.
+      Buy at 17, or pass?
+      The ledger, with everyone's coins after each sale:
+        Crate  Fish   Buyer  Price  You  Nell  Otto  Marta  Kofi
+                                     35    28    35     24    33
+            1  cod    Otto      14   35    28    21     24    33
+            2  tuna   Marta     13   35    28    21     11    33
+            3  squid  Nell      15   35    13    21     11    33
+            4  crab   You        6   29    13    21     11    33
+
+      """
+  })
+}
+
+test "one crate left is too few for two, and the last crate needed is just the last one"
+    with scenarios {
+  with_game(() => {
+    expect banquet_answers("p p p b p p b p p p\np\nhint\nundo\nb\np\n") == """
+      Otto takes crate 1 (cod) at 14, and has 21 coins left.
+      Marta takes crate 2 (tuna) at 13, and has 11 coins left.
+      Nell takes crate 3 (squid) at 15, and has 13 coins left.
+      You take crate 4 (crab) at 6, and have 29 coins left.
+      Otto takes crate 5 (squid) at 17, and has 4 coins left.
+      Marta takes crate 6 (sole) at 11, and has 0 coins left.
+      You take crate 7 (tuna) at 9, and have 20 coins left.
+      Nell takes crate 8 (crab) at 10, and has 3 coins left.
+      Otto takes crate 9 (cod) at 4, and has 0 coins left.
+      Kofi takes crate 10 (crab) at 5, and has 28 coins left.
+
+      Crate 11 of 14: crab, on your list, and none to spare
+        Nell    3 coins  bids 3, all they have, but would pay 10 (jealous)
+        Otto    0 coins  doesn't want it
+        Marta   0 coins  wants it, but is broke
+        Kofi   28 coins  bids 5
+        25 24 23 22 21 20 19 18 17 16 15 14 13 12 11 10 9 8 7 6 5!
+      Kofi reaches for it. You have 20 coins, and need 2 crab and squid.
+      Buy at 5, or pass?
+      Kofi takes crate 11 (crab) at 5, and has 23 coins left.
+
+      Only 1 crate of crab is left, and you need 2.
+      Type rewind to try another plan, or ask for a hint.
+      No plan wins from here. It slipped away at crate 10, so type: rewind 10
+      Back to crate 11.
+
+      Crate 11 of 14: crab, on your list, and none to spare
+        Nell    3 coins  bids 3, all they have, but would pay 10 (jealous)
+        Otto    0 coins  doesn't want it
+        Marta   0 coins  wants it, but is broke
+        Kofi   28 coins  bids 5
+        25 24 23 22 21 20 19 18 17 16 15 14 13 12 11 10 9 8 7 6 5!
+      Kofi reaches for it. You have 20 coins, and need 2 crab and squid.
+      Buy at 5, or pass?
+      You take crate 11 (crab) at 5, and have 15 coins left.
+
+      Crate 12 of 14: tuna
+        Nell    3 coins  doesn't want it
+        Otto    0 coins  wants it, but is broke
+        Marta   0 coins  wants it, but is broke
+        Kofi   28 coins  bids 14 (anxious)
+        25 24 23 22 21 20 19 18 17 16 15 14!
+      Kofi reaches for it. You have 15 coins, and need crab and squid.
+      Buy at 14, or pass?
+      Kofi takes crate 12 (tuna) at 14, and has 14 coins left.
+
+      Crate 13 of 14: crab, on your list, and the last one
+        Nell    3 coins  bids 3, all they have, but would pay 12 (jealous)
+        Otto    0 coins  doesn't want it
+        Marta   0 coins  wants it, but is broke
+        Kofi   14 coins  bids 10 (anxious)
+        25 24 23 22 21 20 19 18 17 16 15 14 13 12 11 10!
+      Kofi reaches for it. You have 15 coins, and need crab and squid.
+      Buy at 10, or pass?
+
+      """
+  })
+}
+
+test "a banquet's hint moves on to the next rival who overspent" with scenarios {
+  with_game(() => {
+    expect banquet_answers("hint\np p p b p p b p p b b p p\nhint\np\nhint\n") == """
+      You can still win from here. Watch Marta's purse.
+      Otto takes crate 1 (cod) at 14, and has 21 coins left.
+      Marta takes crate 2 (tuna) at 13, and has 11 coins left.
+      Nell takes crate 3 (squid) at 15, and has 13 coins left.
+      You take crate 4 (crab) at 6, and have 29 coins left.
+      Otto takes crate 5 (squid) at 17, and has 4 coins left.
+      Marta takes crate 6 (sole) at 11, and has 0 coins left.
+      You take crate 7 (tuna) at 9, and have 20 coins left.
+      Nell takes crate 8 (crab) at 10, and has 3 coins left.
+      Otto takes crate 9 (cod) at 4, and has 0 coins left.
+      You take crate 10 (crab) at 5, and have 15 coins left.
+      You take crate 11 (crab) at 5, and have 10 coins left.
+      Kofi takes crate 12 (tuna) at 14, and has 19 coins left.
+      Kofi takes crate 13 (crab) at 10, and has 9 coins left.
+
+      Crate 14 of 14: squid, on your list, and the last one
+        Nell   3 coins  bids 3, all they have, but would pay 23 (jealous)
+        Otto   0 coins  wants it, but is broke
+        Marta  0 coins  doesn't want it
+        Kofi   9 coins  bids 9, all they have, but would pay 16 (anxious)
+        25 24 23 22 21 20 19 18 17 16 15 14 13 12 11 10 9!
+      Kofi reaches for it. You have 10 coins, and need squid.
+      Buy at 9, or pass?
+      You can still win from here. Watch Nell's purse.
+      Kofi takes crate 14 (squid) at 9, and has 0 coins left.
+
+      The last squid has gone, and you needed it.
+      Type rewind to try another plan, or ask for a hint.
+      No plan wins from here. It slipped away at crate 14, so type: rewind 14
+
+      """
+  })
+}
+
+test "a line of moves at a banquet stops at a crate that the cook can't pay for" with scenarios {
+  with_game(() => {
+    expect banquet_answers("p b p b p p p b p b b\n") == """
+      Otto takes crate 1 (cod) at 14, and has 21 coins left.
+      You take crate 2 (tuna) at 13, and have 22 coins left.
+      Nell takes crate 3 (squid) at 17, and has 11 coins left.
+      You take crate 4 (crab) at 17, and have 5 coins left.
+      Otto takes crate 5 (squid) at 17, and has 4 coins left.
+      Marta takes crate 6 (sole) at 17, and has 7 coins left.
+      Kofi takes crate 7 (tuna) at 9, and has 24 coins left.
+      You can't pay for crate 8, so it's still on the block.
+
+      Crate 8 of 14: crab, on your list
+        Nell   11 coins  bids 10 (jealous)
+        Otto    4 coins  doesn't want it
+        Marta   7 coins  bids 7, all they have, but would pay 17 (rash)
+        Kofi   24 coins  bids 5
+        25 24 23 22 21 20 19 18 17 16 15 14 13 12 11 10!
+      Nell reaches for it. You have 5 coins, and need 2 crab and squid.
+      You can't pay 10: pass, or rewind.
+
+      """
+  })
+}
+
+test "a crate beyond the list's count isn't needed, and fills no other gap" with scenarios {
+  with_game(() => {
+    expect banquet_answers("p b p p p p\nb\n") == """
+      Otto takes crate 1 (cod) at 14, and has 21 coins left.
+      You take crate 2 (tuna) at 13, and have 22 coins left.
+      Nell takes crate 3 (squid) at 17, and has 11 coins left.
+      Marta takes crate 4 (crab) at 17, and has 7 coins left.
+      Otto takes crate 5 (squid) at 17, and has 4 coins left.
+      Marta takes crate 6 (sole) at 7, and has 0 coins left.
+
+      Crate 7 of 14: tuna
+        Nell   11 coins  doesn't want it
+        Otto    4 coins  bids 4, all they have, but would pay 10
+        Marta   0 coins  wants it, but is broke
+        Kofi   33 coins  bids 9
+        25 24 23 22 21 20 19 18 17 16 15 14 13 12 11 10 9!
+      Kofi reaches for it. You have 22 coins, and need 3 crab and squid.
+      Buy at 9, or pass?
+      You take crate 7 (tuna) at 9, and have 13 coins left.
+
+      Crate 8 of 14: crab, on your list
+        Nell   11 coins  bids 10 (jealous)
+        Otto    4 coins  doesn't want it
+        Marta   0 coins  wants it, but is broke
+        Kofi   33 coins  bids 5
+        25 24 23 22 21 20 19 18 17 16 15 14 13 12 11 10!
+      Nell reaches for it. You have 13 coins, and need 3 crab and squid.
+      Buy at 10, or pass?
+
+      """
+  })
+}
