@@ -166,20 +166,20 @@ pub fn Model.with_rich_rivals(self) -> Model {
 }
 
 // Whom a hint should name, if the plan is the rest of the winning moves.
-pub fn Model.rival_to_watch(self, plan: Str, first_choice: Str) -> Text? {
-  var named: Text? = none, most_coins = -1
+pub fn Model.rival_to_watch(self, plan: Str, overspenders: [Text]) -> Text? {
+  var named: Text? = none, most_coins = -1, mattering = List<Text>()
   for seat, bidder in @bidders {
     var imagined = copy self
     imagined.bidders[seat].coins = 999
     if imagined.is_won_by(plan) { continue }
-    if bidder.name == first_choice { return bidder.name }
+    mattering.push(bidder.name)
     if bidder.coins > most_coins {
       named = bidder.name
       most_coins = bidder.coins
     }
   }
 
-  named
+  overspenders.first_where(name => mattering.has(name)) else named
 }
 
 // Each rival who overspent on the way to a win, and the lines that say so. It gives each lured

@@ -2,14 +2,14 @@ import ./reader { Model, check_explanation, check_ledger, read_board }
 
 // Asks for a hint at every position that play can reach, and compares it with the model's.
 // `last_chance` is the latest crate before this one from which the model could win.
-fn compare_all_hints(edit game: Session, model: Model, first_choice: Str, last_chance: Int) {
+fn compare_all_hints(edit game: Session, model: Model, overspenders: [Text], last_chance: Int) {
   if game.market.status() == :won { return }
 
   hint = game.respond(:hint) else panic("a hint doesn't end the game")
   var crate = last_chance
   if model.winning_plans().first() is some(plan) {
     crate = model.sales.size + 1
-    advice = model.rival_to_watch(plan, first_choice).map(name => " Watch {name}'s purse.")
+    advice = model.rival_to_watch(plan, overspenders).map(name => " Watch {name}'s purse.")
     expect hint == "You can still win from here.{advice else ""}"
   } else {
     expect hint
@@ -20,7 +20,7 @@ fn compare_all_hints(edit game: Session, model: Model, first_choice: Str, last_c
   for move in Move.all {
     next = model.sell(move == :buy) else continue
     _ = game.respond(:moves([move]))
-    compare_all_hints(edit game, next, first_choice, crate)
+    compare_all_hints(edit game, next, overspenders, crate)
     _ = game.respond(:undo)
   }
 }
@@ -30,7 +30,7 @@ test "wherever the player stands, a hint names a rival who matters, or the crate
   var game = Session(:auction, each(1..=17))
   model = read_board(screen.board(game.market))
   (first_choice, _) = model.explain_win(model.winning_plans()[0])[0]
-  compare_all_hints(edit game, model, first_choice, last_chance: 0)
+  compare_all_hints(edit game, model, [first_choice], last_chance: 0)
 }
 
 test "a winner is told of the overspend that the model finds" {
@@ -39,11 +39,47 @@ test "a winner is told of the overspend that the model finds" {
   model = read_board(screen.board(game.market))
   (_, explanation) = model.explain_win(model.winning_plans()[0])[0]
   answer = game.respond(:moves(game.offer.solution)) else panic("a win doesn't end the game")
-  expect answer.contains("\n\n{explanation}\nYour list is complete")
+  expect answer.contains(" left.\n\n{explanation}\nYour list is complete")
   check_explanation(explanation, screen.ledger(game.market))
 }
 
-type Crate = Int where -1 <= it <= 11
+test "wherever the player stands in a banquet, the hint is the model's" {
+  set_time_limit(120s)
+  var game = Session(:banquet, each(1..=8))
+  model = read_board(screen.board(game.market))
+  overspenders = model.explain_win(model.winning_plans()[0]).map(((name, _)) => name)
+  compare_all_hints(edit game, model, overspenders, last_chance: 0)
+}
+
+// Compares the prompt with the model at every position that play can reach, won or lost too.
+fn compare_all_prompts(edit game: Session, model: Model) {
+  model.check_prompt(answer(edit game, ""))
+  if model.is_decided() { return }
+  for move in Move.all {
+    next = model.sell(move == :buy) else continue
+    _ = answer(edit game, move.name)
+    compare_all_prompts(edit game, next)
+    _ = answer(edit game, "undo")
+  }
+}
+
+test "every play of a banquet goes as its board says, and ends just when the model's does" {
+  set_time_limit(120s)
+  var game = Session(:banquet, each(1..=8))
+  compare_all_prompts(edit game, read_board(screen.board(game.market)))
+}
+
+test "a banquet's winner is told of every overspend that the model finds" {
+  set_time_limit(120s)
+  var game = Session(:banquet, each(1..=8))
+  model = read_board(screen.board(game.market))
+  explanations = model.explain_win(model.winning_plans()[0]).map(((_, lines)) => lines)
+  ending = game.respond(:moves(game.offer.solution)) else panic("a win doesn't end the game")
+  expect ending.contains(" left.\n\n{explanations.join("\n\n")}\nYour list is complete")
+  for lines in explanations { check_explanation(lines, screen.ledger(game.market)) }
+}
+
+type Crate = Int where -1 <= it <= 15
 type Step = moves(List<Move>) | solve | undo | rewind(Crate) | hint | board | reopen
 type Steps = List<Step> where it.size <= 20
 
@@ -65,8 +101,8 @@ fn type_moves(edit game: Session, edit history: List<Model>, moves: [Move]) {
 // Auction 9 is the quickest to generate, and auction 12 has all four tempers.
 test "whatever is typed, the block and the ledger show what the model has" (steps: Steps) {
   set_time_limit(120s)
-  number = each(9, 12)
-  start = Session(:auction, number)
+  (series, number) = each((Series.auction, 9), (Series.auction, 12), (Series.banquet, 1))
+  start = Session(series, number)
   var game = copy start, history: List<Model> = [read_board(screen.board(game.market))]
   for step in steps {
     match step {
@@ -87,7 +123,7 @@ test "whatever is typed, the block and the ledger show what the model has" (step
       :hint => _ = answer(edit game, "hint")
       :board => expect answer(edit game, "board").contains(screen.board(start.market))
       :reopen => {
-        expect answer(edit game, "auction {number}") == start.overview()
+        expect answer(edit game, "{series} {number}") == start.overview()
         history.truncate(1)
       }
     }

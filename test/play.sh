@@ -10,12 +10,12 @@ expect_text() {
 # a pass went wrong.
 win_by_hints() {
   plan=""
-  for _step in 1 2 3 4 5 6 7 8 9 10 11; do
-    printf '%s pass\nhint\n' "$plan" | "$PROGRAM" "$1" > out
+  for _step in 1 2 3 4 5 6 7 8 9 10 11 12 13 14 15; do
+    printf '%s pass\nhint\n' "$plan" | "$PROGRAM" "$@" > out
     if grep -q 'Dinner is served' out; then return; fi
     if grep -q 'No plan wins' out; then plan="$plan buy"; else plan="$plan pass"; fi
   done
-  echo "the hints for auction $1 led to '$plan', which doesn't win"
+  echo "the hints for '$*' led to '$plan', which doesn't win"
   exit 1
 }
 
@@ -23,6 +23,14 @@ win_by_hints() {
 for number in 1 3 7 12 15 9223372036854775807; do
   win_by_hints "$number"
   if grep -q '.\{81\}' out; then echo "auction $number has a line over 80 columns"; exit 1; fi
+done
+
+# The owner's banquet, the next, the slowest to find of the first 4,000, and the largest number.
+for number in 1 2 3873 9223372036854775807; do
+  timeout 10 "$PROGRAM" --banquet "$number" < /dev/null > out
+  win_by_hints --banquet "$number"
+  expect_text 'Type next for another banquet.'
+  if grep -q '.\{81\}' out; then echo "banquet $number has a line over 80 columns"; exit 1; fi
 done
 
 # Grabbing loses, and the player can rewind and win.
