@@ -49,6 +49,12 @@ spec fn was_lured_sooner(market: Market, seat: Size, other: Size) -> Bool {
   }
 }
 
+spec fn are_as_first_lured(market: Market, seats: [Size]) -> Bool {
+  every at, seat in seats {
+    every earlier in 0..at { was_lured_sooner(market, seats[earlier], seat) }
+  }
+}
+
 spec fn comes_before(market: Market, first: Overspend, second: Overspend) -> Bool {
   first.bargain < second.bargain
     or (first.bargain == second.bargain and was_lured_sooner(market, first.seat, second.seat))
@@ -58,14 +64,17 @@ spec fn comes_before(market: Market, first: Overspend, second: Overspend) -> Boo
 pub spec fn are_first_overspends(market: Market, moments: [Overspend]) -> Bool {
   are_real = every moment in moments { has_overspend(market, moment) }
   are_complete = every other: Overspend {
-    if has_overspend(market, other) {
-      any moment in moments {
-        moment.seat == other.seat and moment.bargain <= other.bargain
-      }
-    }
+    if has_overspend(market, other) { is_covered(moments, other) }
   }
 
   are_real and are_complete and are_in_order(market, moments)
+}
+
+// Whether the other overspend's rival is listed, at that bargain or an earlier one.
+spec fn is_covered(moments: [Overspend], other: Overspend) -> Bool {
+  any moment in moments {
+    moment.seat == other.seat and moment.bargain <= other.bargain
+  }
 }
 
 spec fn are_in_order(market: Market, moments: [Overspend]) -> Bool {
@@ -91,13 +100,15 @@ pub fn find_overspends(market: Market) -> List<Overspend> {
       }
     }
 
+    // A later lure doesn't move a rival in the map.
+    invariant are_as_first_lured(market, lures.keys())
+
+    invariant every moment in found { has_overspend(market, moment) and moment.bargain < turn }
+    invariant are_in_order(market, found)
+
     // Every rival who has overspent so far has been found, so a new one is found at their first.
     invariant every other: Overspend {
-      if has_overspend(market, other) and other.bargain < turn {
-        any moment in found {
-          moment.seat == other.seat and moment.bargain <= other.bargain
-        }
-      }
+      if has_overspend(market, other) and other.bargain < turn { is_covered(found, other) }
     }
 
     before = market.as_of(turn)
@@ -105,16 +116,37 @@ pub fn find_overspends(market: Market) -> List<Overspend> {
     match sale.buyer {
       none => {}
       some(:rival(seat)) => lures[seat] = turn
-      some(:cook) => for seat, lure in lures {
-        if found.any(moment => moment.seat == seat) { continue }
-        coins_without_lure = before.rival_coins(seat) + market.ledger[lure].price
-        wish = min(before.wish(seat), min(coins_without_lure, opening_price))
-        if wish > before.cook_price() { found.push(Overspend { seat, lure, bargain: turn }) }
+      some(:cook) => {
+        seats = lures.keys()
+        for at, seat in seats {
+          invariant every moment in found {
+            has_overspend(market, moment) and moment.bargain <= turn
+          }
+
+          invariant every moment in found { moment.bargain < turn or seats[..at].has(moment.seat) }
+          invariant are_in_order(market, found)
+          invariant every other: Overspend {
+            is_past =
+              other.bargain < turn or (other.bargain == turn and seats[..at].has(other.seat))
+            if has_overspend(market, other) and is_past { is_covered(found, other) }
+          }
+
+          if found.any(moment => moment.seat == seat) { continue }
+          moment = Overspend { seat, lure: lures[seat], bargain: turn }
+          if would_raise_price(market, moment) { found.push(moment) }
+        }
       }
     }
   }
 
   found
+}
+
+// Whether the bargain would have cost more, had the rival just been handed back the lure's price.
+fn would_raise_price(market: Market, moment: Overspend) -> Bool {
+  before = market.as_of(moment.bargain)
+  coins_without_lure = before.rival_coins(moment.seat) + market.ledger[moment.lure].price
+  min(before.wish(moment.seat), min(coins_without_lure, opening_price)) > before.cook_price()
 }
 
 // Where the rest of the rival's purse was when the bargain came up, apart from the lure's price.

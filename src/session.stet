@@ -191,7 +191,13 @@ fn Session.explained_overspends(self) -> [Overspend] {
   }
 }
 
-fn Session.overspenders(self) -> List<Size> { @explained_overspends().map(moment => moment.seat) }
+// The seats of the rivals who explain a win, in the order in which a hint prefers them.
+fn Session.overspenders(self) -> List<Size> {
+  claim result.size == if @series == :banquet { @offer.overspends.size } else { 1 }
+  claim every at, seat in result { seat == @offer.overspends[at].seat }
+
+  @explained_overspends().map(moment => moment.seat)
+}
 
 // Whether a hint tells the truth, in the very words that the player reads.
 spec fn Session.is_true_hint(self, text: Str) -> Bool {
