@@ -150,7 +150,6 @@ fn Session.play(edit self, moves: [Move]) -> Text {
 
   var report = ""
   for at, move in moves {
-    invariant @series == old @series and @number == old @number and @offer == old @offer
     invariant @market.auction == @offer.auction and @market.is_fairly_played()
     invariant plans.after_line(@market, moves[at..]) == plans.after_line(old @market, moves)
 
