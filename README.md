@@ -4,9 +4,11 @@ A shopping puzzle at a falling-price fish auction, played a line at a time in a 
 cook with a list, and too few coins to outbid everyone. Every rival's purse and habits are printed,
 and the only way to fill your list is to let one of them overspend.
 
-    stet build       # writes tmp/main
-    tmp/main         # starts with auction 1
-    tmp/main 10      # starts with auction 10
+    stet build            # writes tmp/main
+    tmp/main              # starts with auction 1
+    tmp/main 10           # starts with auction 10
+    tmp/main --banquet    # starts with banquet 1
+    tmp/main --banquet 3  # starts with banquet 3
 
 Auction 1 opens like this:
 
@@ -38,34 +40,54 @@ When you win, the game shows where a rival's coins went:
 
 Auctions are generated from their numbers. An Old salt's can take a second or two to find.
 
+## Banquets
+Banquets are a second, deeper series, numbered from 1. `banquet 3` opens one, `next` then opens the next
+banquet, and `auction 7` goes back to the auctions.
+
+A banquet has 14 crates, four rivals with a different temper each, and a list of five crates of three
+kinds of fish, such as "3 crab, squid and tuna". You need a fish until you have its whole count, and you
+lose as soon as too few of its crates are left. The heading warns you when there's none to spare.
+
+There are at least 200 ways to play each banquet. Just one wins, and at least two rivals overspend in it.
+A win is explained for each of them, and a hint names the first of them whose purse still matters. All
+else works as in any auction. Banquet 1 is a fixed board. The others are generated from their numbers,
+usually in under half a second.
+
 ## What's proved
+From here on, "auction" covers banquets too, unless it has a number.
+
 Sales
 - Every bid is exactly what the rival's habits give: their usual price, moved by their temper, and cut
   to their coins and to 25. `src/habits.stet` states those rules apart from the code that bids.
 - Nobody spends more than their purse, and only a crate's buyer pays for it.
 - A crate goes to at most one buyer. If you pass, that's the first rival with the highest bid. If you
   buy, you pay that bid, or 1 if there's none, and you're refused only if you can't pay.
+- You've won just when you have every crate that your list counts, and lost just when some fish has
+  fewer crates left than you need.
 
 Commands
 - You're always in an auction that was checked, and every sale in your ledger followed those rules.
 - A line of moves is made in order, and stops at the end of the auction or at a crate you can't pay for.
 - `undo` goes back one crate, and `rewind N` to crate N if it has gone. Each brings back exactly the
   earlier ledger, from which every purse and bid is worked out.
-- `next` and `auction N` open that auction at its start. No other command changes anything, not even a hint.
+- `auction N` and `banquet N` open that one at its start, and `next` the next of its series, if there is
+  one. No other command changes anything, not even a hint.
 - Every command ends. None panics, except in generating an auction, or if the stack runs out.
 
 Hints and wins
 - Until you've won, a hint says that you can still win exactly when you can. If you can't, the crate
   that it names is the last from which you could, and rewinding to it makes the auction winnable again.
 - The rival whom a hint names has a purse that matters: if they alone had 999 coins from here on, your
-  remaining winning moves would fail. Nobody is named only when no purse matters. It's the rival who
-  overspends in the solution while their purse matters, and otherwise the first of the richest whose
+  remaining winning moves would fail. Nobody is named only when no purse matters. It's the first rival
+  whose purse matters among those who would explain your win, and otherwise the first of the richest whose
   purses do.
-- The overspend that explains your win is in your own ledger. You gave the rival a crate that you needed
+- Each overspend that explains your win is in your own ledger. You gave the rival a crate that you needed
   and could pay for. Later you bought a needed one, and they'd have raised its price if they had just
-  been handed back what they paid for the last such crate. The earliest such purchase is the one that's
-  picked.
-- The figures worked out to explain it are your ledger's: every other crate that the rival bought before
+  been handed back what they paid for the last such crate. The earliest such purchase for that rival is
+  the one that's picked.
+- At a banquet, every rival who overspent is picked, once each, in the order of those purchases, and at one
+  purchase, in the order in which you first gave them such a crate. Elsewhere only the first is picked.
+- The figures worked out to explain each are your ledger's: every other crate that the rival bought before
   your purchase, in order, what those cost in all, and the coins that were left. With the crate that you
   let go, they add up to the rival's whole purse. The coins left are never more than you paid.
 - In an offered auction, a rival who is imagined with 999 coins never runs short, and is no poorer for it.
@@ -74,21 +96,27 @@ Hints and wins
 Each auction is checked before it's offered, and the generator tries another if it fails. It's proved
 that no auction gets past those checks unless:
 - It can be won, by just one plan, which brings about an overspend.
-- Grabbing each needed fish at the first chance loses it, and so does waiting for the last crates.
+- Grabbing each needed fish at the first chance loses it, and so does waiting until there's none to spare.
 - Every plan would lose if each rival had 999 coins.
 - Its solution would fail without the tempers, if there are any.
 - Nobody starts with more than 999 coins, and it has at most 39 crates.
+- If it's a banquet, the first too, it has at least 200 plays, and at least two rivals overspend in the
+  one that wins.
 
 ## What's only tested
 The proofs begin at a parsed command. Of what's printed, they cover only a hint's sentence, as the
 session hands it to `main`. For the rest, a separate model reads the board's text and plays by it.
 - That the board prints the habits that the bids follow, and that the block shows the right purses,
-  bids and price, and what a rival who is short would pay. The model is compared with the game on every
-  possible play of auctions 1 to 17, and of random small ones.
-- That the ledger shows the right sales and purses, in random sittings at auctions 9 and 12.
+  bids and price, what a rival who is short would pay, what you still need, and when there's none to
+  spare. The model is compared with the game on every possible play of auctions 1 to 17, of banquets
+  1 to 8, and of random small ones.
+- That a loss gives the right fish and counts, on every play of banquets 1 to 8.
+- That the ledger shows the right sales and purses, in random sittings at auctions 9 and 12 and banquet 1.
 - That the lines that explain a win print the right name and figures. They're compared with the model's,
-  and read back against the printed ledger, in auctions 1 to 17 and on every win of random small ones.
-  An example covers which rival is picked if two ran short at one crate.
+  and read back against the printed ledger, in auctions 1 to 17, in banquets 1 to 8 and on every win of
+  random small ones.
 - That the generator finds an auction for a number without panicking, and that it suits its level. It
   gives up after a million attempts, and the hardest level takes about 10,000 on average.
+- That a banquet has its 14 crates, four tempers and list of five, and is found soon. It takes about 50
+  attempts on average.
 - Reading a command, and the rest of what's printed.
