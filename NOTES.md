@@ -1,7 +1,11 @@
 # Notes
 
 ## Open questions
-None.
+- What should `hint more` add once the target's crate has gone? A hint can still name that rival, since
+  their purse matters to a later crate, and the ticket's words would then add the old target. In auction
+  6, after `p b`, that's "Get Bram down to 7 coins by crate 2." But crate 3 is on the block, Bram has 7
+  coins already, and the win needs him to spend them all. That breaks rule 7, so for now nothing is added.
+  A later target for that rival might help more, but the lines that explain the win don't give one.
 
 ## What must always hold
 Here and below, "auction" covers banquets too, unless it says "numbered auction".
@@ -20,6 +24,8 @@ Here and below, "auction" covers banquets too, unless it says "numbered auction"
 11. The rival never had more coins left than I paid for the later crate that those lines name.
 12. I win just when I have every crate that my list counts, and lose just when too few are left.
 13. Every banquet has at least 200 plays. Just one wins, and at least two rivals overspend in it.
+14. `hint more` begins with exactly what `hint` says.
+15. If I go on to win, the rival has just the target's coins when its crate comes up, and I buy that crate.
 
 ## Other rules
 - A crate opens at 25 and falls to 1. If nobody takes it, it goes unsold.
@@ -43,6 +49,9 @@ Here and below, "auction" covers banquets too, unless it says "numbered auction"
 - While the cook can still win, a hint names the first rival in the lines that explain the win whose
   purse matters. Otherwise it names whoever has the most coins now among those whose purses matter,
   and a tie goes to the one who is listed first. If no purse matters, it names nobody.
+- `hint more` adds a target only if the hint names a rival whom the lines that explain the win name too.
+  Its coins and crate are those of that rival's last line there. It's given while that crate is on the
+  block or still to come, and not once it has gone.
 - A rival overspends if the cook buys a needed crate that would have cost more, had that rival just been
   handed back the price of their lure. A rival's lure is the latest crate that the cook needed, could pay
   for and let them have.
