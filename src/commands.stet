@@ -10,6 +10,7 @@ pub type Command =
   | board
   | ledger
   | hint
+  | hint_more
   | next
   | auction(Number)
   | banquet(Number)
@@ -36,6 +37,7 @@ pub fn parse(line: [u8]) -> Command {
     ["rewind" | "r", digits] => :rewind(digits.to_int() else fail Mistake.bad_rewind)
     ["rewind" | "r", ..] => fail Mistake.bad_rewind
     ["hint"] => :hint
+    ["hint", "more"] => :hint_more
     ["next"] => :next
     ["auction", digits] => :auction(parse_number(digits) else fail Mistake.bad_auction)
     ["auction", ..] => fail Mistake.bad_auction
@@ -66,6 +68,8 @@ expect parse("Banquet 3") == :banquet(3)
 expect parse("r") == :rewind(1)
 expect parse("rewind 3") == :rewind(3)
 expect parse(each("rewind x", "rewind 1 2")) fails :bad_rewind
+expect parse("  HINT   More ") == :hint_more
+expect parse(each("hint 2", "hint more please", "more")) fails :unknown
 expect parse("pass bye") fails :unknown
 expect parse([0xff, 0]) fails :unknown
 expect parse("buy 12") fails :named_price

@@ -554,3 +554,81 @@ test "a crate beyond the list's count isn't needed, and fills no other gap" with
       """
   })
 }
+
+// What the game prints in answer to the line, once the moves have been made.
+fn answer_after(arguments: Str, moves: Str, line: Str) -> Text {
+  before = run_command(arguments, input: "{moves}\n").stdout
+  run = run_command(arguments, input: "{moves}\n{line}\n")
+  expect (run.exit_code, run.stderr) == (0, "")
+  run.stdout.strip_prefix(before) else panic("the same moves print the same")
+}
+
+fn hint_more_after(arguments: Str, moves: Str) -> Text {
+  answer_after(arguments, moves, "hint more")
+}
+
+test "hint more adds a target up to its crate, however often it's asked" with scenarios {
+  with_game(() => {
+    target = "{watch("Otto")}\nGet Otto down to 4 coins by crate 5.\n"
+    expect answers("hint more\nhint\n") == "{target}{watch("Otto")}\n"
+    expect answer_after("1", "p b p p", "hint more\nhint more") == target.repeat(2)
+    expect hint_more_after("1", "p p p p\nhint more\nrewind 2") == target
+    expect answers("help\n").contains("\nhint more ")
+  })
+}
+
+test "a target can be a single coin, or several crates away" with scenarios {
+  set_time_limit(120s)
+  with_game(() => {
+    expect answer_after("12", "", "  HINT   More ")
+      == "{watch("Bram")}\nGet Bram down to 1 coin by crate 9.\n"
+    expect hint_more_after("10", "p p p b")
+      == "{watch("Nell")}\nGet Nell down to 7 coins by crate 7.\n"
+  })
+}
+
+test "at a banquet, each rival who explains the win has a target" with scenarios {
+  set_time_limit(120s)
+  with_game(() => {
+    for moves in ["", "p p p b", "p p p b b\nrewind 5"] {
+      expect hint_more_after("--banquet 1", moves)
+        == "{watch("Marta")}\nGet Marta down to 0 coins by crate 7.\n"
+    }
+
+    expect hint_more_after("--banquet 173", "")
+      == "{watch("Ines")}\nGet Ines down to 3 coins by crate 7.\n"
+    expect hint_more_after("--banquet 173", "p b p p p p b p b b p")
+      == "{watch("Yuki")}\nGet Yuki down to 0 coins by crate 14.\n"
+  })
+}
+
+test "hint more adds nothing for another rival, or for nobody" with scenarios {
+  set_time_limit(120s)
+  with_game(() => {
+    expect hint_more_after("10", "p p p b p p b") == "{watch("Bram")}\n"
+    expect hint_more_after("25", "b p p p p b p") == "You can still win from here.\n"
+  })
+}
+
+test "hint more adds nothing when no plan wins, or after a win" with scenarios {
+  with_game(() => {
+    expect hint_more_after("1", "p p p p")
+      == "No plan wins from here. It slipped away at crate 2, so type: rewind 2\n"
+    expect hint_more_after("--banquet 1", "p p p b b")
+      == "No plan wins from here. It slipped away at crate 5, so type: rewind 5\n"
+    expect hint_more_after("1", "p b p p b") == answers("p b p p b\n").cut_text("\n\n").1
+  })
+}
+
+test "a target whose crate has gone isn't given, until a rewind brings it back" with scenarios {
+  set_time_limit(120s)
+  with_game(() => {
+    // Bram is down to 7 coins already, and now has to spend those too.
+    expect hint_more_after("6", "p b") == "{watch("Bram")}\n"
+    expect hint_more_after("6", "p b\nundo")
+      == "{watch("Bram")}\nGet Bram down to 7 coins by crate 2.\n"
+
+    // Nell's crate was 10, and has gone by the time that a hint first names her.
+    expect hint_more_after("--banquet 1", "p p p b p p b p p b b p p") == "{watch("Nell")}\n"
+  })
+}

@@ -7,6 +7,7 @@ import ./plans
 pub type Offer {
   pub readonly auction: Auction,
   pub readonly solution: List<Move>,
+  pub readonly ending: Market,  // where the solution leads
   pub readonly overspends: List<Overspend>,
 }
   // Nobody starts with more than 999 coins, and 999 would pay for every crate at any price.
@@ -16,12 +17,13 @@ pub type Offer {
   // The list is affordable, by one plan alone.
   claim plans.is_winning(Market(@auction), @solution)
   claim plans.is_forced(Market(@auction), @solution)
+  claim @ending == plans.outcome(Market(@auction), @solution)
 
   claim not plans.grabbing_wins(Market(@auction))
 
   // Somebody overspends in the solution, and each rival who does is listed at their first bargain.
   claim @overspends.size >= 1
-  claim overspends.are_first_overspends(plans.outcome(Market(@auction), @solution), @overspends)
+  claim overspends.are_first_overspends(@ending, @overspends)
 
   // No plan would win if the rivals couldn't overspend.
   claim not plans.is_winnable(Market(with_deep_purses(@auction)))
@@ -35,11 +37,12 @@ pub fn check(take auction: Auction) -> Offer {
   start = Market(auction)
   if plans.shortcut_wins(start, :grab) { fail Flaw.grabbing_wins }
   solution = plans.find_plan(start) else fail Flaw.unaffordable
-  moments = overspends.find_overspends(plans.follow(start, solution))
+  ending = plans.follow(start, solution)
+  moments = overspends.find_overspends(ending)
   if moments.is_empty() { fail Flaw.no_overspend }
   if not plans.is_only_plan(start, solution) { fail Flaw.several_plans }
   if plans.find_plan(Market(with_deep_purses(auction))) is not none { fail Flaw.no_overspend }
-  Offer { auction, solution, overspends: moments }
+  Offer { auction, solution, ending, overspends: moments }
 }
 
 // Otherwise a deep purse could run short, or be less than a rival really has.

@@ -230,3 +230,10 @@ pub fn overspend(market: Market, moment: Overspend) -> Text {
   paid = "the {market.ledger[moment.bargain].price} that you paid for crate {moment.bargain + 1}"
   "{text}That left {name} {coins(account.coins_left)}, too few to top {paid}."
 }
+
+// Tells a player how low a rival's purse is when the bargain comes up, on the way to this ending.
+pub fn target(ending: Market, moment: Overspend) -> Text {
+  name = ending.auction.rivals[moment.seat].name
+  left = ending.as_of(moment.bargain).rival_coins(moment.seat)
+  "Get {name} down to {coins(left)} by crate {moment.bargain + 1}."
+}

@@ -39,6 +39,8 @@ const help = """
   ledger       show every sale so far, and everyone's coins after it
   board        show the crates, and the rivals' habits
   hint         say whether you can still win, and where it went wrong
+  hint more    the same, with a target if there's one ahead: how low to get that
+               rival's purse, and by which crate
   next         go on to the next auction, or in a banquet, the next banquet
   auction N    go to auction N
   banquet N    go to banquet N
@@ -131,6 +133,7 @@ pub fn Session.respond(edit self, command: Command) -> Text? {
     :undo => @rewind(@market.turn())
     :rewind(crate) => @rewind(crate)
     :hint => @hint()
+    :hint_more => @hint_with_target()
     :next => @open(@series, @number.checked_add(1) else return "This is the very last {@series}.")
     :auction(number) => @open(:auction, number)
     :banquet(number) => @open(:banquet, number)
@@ -234,6 +237,20 @@ fn Session.hint(self) -> Text {
   seat = hints.rival_to_watch(@market, plan, favorites: @overspenders())
     else return "You can still win from here."
   "You can still win from here. Watch {@market.auction.rivals[seat].name}'s purse."
+}
+
+// The overspend that explains the win for the rival whom a hint names, unless its bargain has gone.
+// After that their purse matters to some later crate, and the old figures would mislead.
+fn Session.target(self) -> Overspend? {
+  plan = try plans.find_plan(@market)
+  seat = try hints.rival_to_watch(@market, plan, favorites: @overspenders())
+  moment = try @explained_overspends().first_where(moment => moment.seat == seat)
+  if moment.bargain < @market.turn() { none } else { moment }
+}
+
+fn Session.hint_with_target(self) -> Text {
+  moment = @target() else return @hint()
+  "{@hint()}\n{screen.target(@offer.ending, moment)}"
 }
 
 fn Session.prompt(self) -> Text {
