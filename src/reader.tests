@@ -212,6 +212,16 @@ pub fn Model.explain_win(self, plan: Str) -> List<(Text, Text)> {
   explained
 }
 
+// The line that `hint more` adds for a rival, read from the last of their lines in the explanation.
+pub fn Model.target_for(self, name: Str, explained: [(Text, Text)]) -> Text? {
+  (_, lines) = try explained.first_where(((other, _)) => other == name)
+  last_line = lines.lines().last() else panic("an explanation has lines")
+  numbers = last_line.words().filter_map(word => word.trim_chars(".").to_int())
+  [left, _, crate] = numbers else panic("the last line has three numbers")
+  if crate <= @sales.size { return none }
+  "Get {name} down to {in_coins(left)} by crate {crate}."
+}
+
 // Says where a rival's coins have gone, if the cook buys the crate on the block.
 fn Model.explain_purse(self, bidder: Bidder, lure: Int, lure_price: Int) -> Text {
   name = bidder.name

@@ -1,26 +1,40 @@
 import ./reader { Model, check_explanation, check_ledger, read_board }
 
-// Asks for a hint at every position that play can reach, and compares it with the model's.
+// Asks for both hints at every position that play can reach, and compares them with the model's.
 // `last_chance` is the latest crate before this one from which the model could win.
-fn compare_all_hints(edit game: Session, model: Model, overspenders: [Text], last_chance: Int) {
-  if game.market.status() == :won { return }
+fn compare_all_hints(
+  edit game: Session,
+  model: Model,
+  explained: [(Text, Text)],
+  last_chance: Int,
+) {
+  hint = answer(edit game, "hint")
+  more = answer(edit game, "hint more")
+  if game.market.status() == :won {
+    expect more == hint
+    return
+  }
 
-  hint = game.respond(:hint) else panic("a hint doesn't end the game")
   var crate = last_chance
   if model.winning_plans().first() is some(plan) {
     crate = model.sales.size + 1
-    advice = model.rival_to_watch(plan, overspenders).map(name => " Watch {name}'s purse.")
+    named = model.rival_to_watch(plan, explained.map(((name, _)) => name))
+    advice = named.map(name => " Watch {name}'s purse.")
     expect hint == "You can still win from here.{advice else ""}"
+
+    target = if named is some(name) { model.target_for(name, explained) } else { none }
+    expect more == if target is some(line) { "{hint}\n{line}" } else { hint }
   } else {
     expect hint
       == "No plan wins from here. It slipped away at crate {crate}, so type: rewind {crate}"
+    expect more == hint
   }
 
   if game.market.status() == :lost { return }
   for move in Move.all {
     next = model.sell(move == :buy) else continue
     _ = game.respond(:moves([move]))
-    compare_all_hints(edit game, next, overspenders, crate)
+    compare_all_hints(edit game, next, explained, crate)
     _ = game.respond(:undo)
   }
 }
@@ -29,8 +43,8 @@ test "wherever the player stands, a hint names a rival who matters, or the crate
   set_time_limit(120s)
   var game = Session(:auction, each(1..=17))
   model = read_board(screen.board(game.market))
-  (first_choice, _) = model.explain_win(model.winning_plans()[0])[0]
-  compare_all_hints(edit game, model, [first_choice], last_chance: 0)
+  explained = model.explain_win(model.winning_plans()[0])
+  compare_all_hints(edit game, model, explained[..1], last_chance: 0)
 }
 
 test "a winner is told of the overspend that the model finds" {
@@ -47,8 +61,7 @@ test "wherever the player stands in a banquet, the hint is the model's" {
   set_time_limit(120s)
   var game = Session(:banquet, each(1..=8))
   model = read_board(screen.board(game.market))
-  overspenders = model.explain_win(model.winning_plans()[0]).map(((name, _)) => name)
-  compare_all_hints(edit game, model, overspenders, last_chance: 0)
+  compare_all_hints(edit game, model, model.explain_win(model.winning_plans()[0]), last_chance: 0)
 }
 
 // Compares the prompt with the model at every position that play can reach, won or lost too.
@@ -80,7 +93,7 @@ test "a banquet's winner is told of every overspend that the model finds" {
 }
 
 type Crate = Int where -1 <= it <= 15
-type Step = moves(List<Move>) | solve | undo | rewind(Crate) | hint | board | reopen
+type Step = moves(List<Move>) | solve | undo | rewind(Crate) | hint | hint_more | board | reopen
 type Steps = List<Step> where it.size <= 20
 
 fn answer(edit game: Session, line: Str) -> Text {
@@ -121,6 +134,7 @@ test "whatever is typed, the block and the ledger show what the model has" (step
         if crate >= 1 { history.truncate(crate) }
       }
       :hint => _ = answer(edit game, "hint")
+      :hint_more => _ = answer(edit game, "hint more")
       :board => expect answer(edit game, "board").contains(screen.board(start.market))
       :reopen => {
         expect answer(edit game, "{series} {number}") == start.overview()

@@ -33,6 +33,15 @@ for number in 1 2 3873 9223372036854775807; do
   if grep -q '.\{81\}' out; then echo "banquet $number has a line over 80 columns"; exit 1; fi
 done
 
+# The largest numbers have a target from the start, and the win bears it out.
+for series in "" --banquet; do
+  win_by_hints $series 9223372036854775807
+  printf 'hint more\n%s pass\n' "$plan" | "$PROGRAM" $series 9223372036854775807 > out
+  expect_text ' down to '
+  borne_out=$(sed -n 's/^Get \(.*\) down to \(.*\) by \(crate .*\)/That left \1 \2, .* \3/p' out)
+  grep -qx -- "$borne_out" out || { echo "the win doesn't say '$borne_out'"; exit 1; }
+done
+
 # Grabbing loses, and the player can rewind and win.
 printf 'buy\nbuy\npass pass\nhint\nrewind\np b p p b\nledger\nquit\n' | "$PROGRAM" > out
 expect_text "You can't pay for crate 2"
