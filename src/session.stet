@@ -109,8 +109,9 @@ pub fn Session.respond(edit self, command: Command) -> Text? {
       and plans.follow never called
   }
 
-  claim if command == :hint { self == old self }
+  claim if command is :hint | :hint_more { self == old self }
   claim if command == :hint { result is some(text) and @is_true_hint(text) }
+  claim if command == :hint_more { result is some(text) and @is_hint_with_target(text) }
   claim (result is none) == (command == :quit)
 
   // Each command does this to the session, and nothing else.
@@ -239,16 +240,42 @@ fn Session.hint(self) -> Text {
   "You can still win from here. Watch {@market.auction.rivals[seat].name}'s purse."
 }
 
+// The seat of the rival whom a hint names, if it names one.
+spec fn Session.watched_seat(self) -> Size? {
+  if @market.status() == :won { return none }
+  hints.rival_to_watch(@market, try plans.find_plan(@market), @overspenders())
+}
+
 // The overspend that explains the win for the rival whom a hint names, unless its bargain has gone.
 // After that their purse matters to some later crate, and the old figures would mislead.
 fn Session.target(self) -> Overspend? {
+  claim if result is some(named) { @explained_overspends().has(named) }
+  claim every moment in @explained_overspends() {
+    (result == moment) == (@watched_seat() == moment.seat and moment.bargain >= @market.turn())
+  }
+
+  // The player is never given a deadline that has passed, or a target when they can't win.
+  claim if result is some(named) {
+    named.bargain >= @market.turn() and plans.is_winnable(@market)
+  }
+
   plan = try plans.find_plan(@market)
   seat = try hints.rival_to_watch(@market, plan, favorites: @overspenders())
   moment = try @explained_overspends().first_where(moment => moment.seat == seat)
   if moment.bargain < @market.turn() { none } else { moment }
 }
 
+// Whether the text is the plain hint, and then just the line for the target, if there is one.
+spec fn Session.is_hint_with_target(self, text: Str) -> Bool {
+  moment = @target() else return text == @hint()
+  name = @market.auction.rivals[moment.seat].name
+  coins = @offer.ending.as_of(moment.bargain).rival_coins(moment.seat)
+  text == "{@hint()}\nGet {name} down to {screen.coins(coins)} by crate {moment.bargain + 1}."
+}
+
 fn Session.hint_with_target(self) -> Text {
+  claim @is_hint_with_target(result)
+
   moment = @target() else return @hint()
   "{@hint()}\n{screen.target(@offer.ending, moment)}"
 }
@@ -279,4 +306,18 @@ pub fn rewinding_rescues(take game: Session, crate: Int) -> ProofOnly<Bool> {
 
   _ = game.respond(:rewind(crate))
   proof_only(plans.is_winnable(game.market))
+}
+
+// However the player goes on to win, the rival has just the target's coins when its crate comes up,
+// and the player buys that crate. The lines that explain the win give the same coins.
+pub proof fn every_win_meets_the_target(game: Session, moment: Overspend, win: Market) {
+  require game.target() == moment
+  require win.auction == game.market.auction, win.is_fairly_played(), win.status() == :won
+
+  spec coins = game.offer.ending.as_of(moment.bargain).rival_coins(moment.seat)
+  claim moment.bargain < win.turn() and win.ledger[moment.bargain].buyer == :cook
+  claim win.as_of(moment.bargain).rival_coins(moment.seat) == coins
+  claim overspends.account_for(win, moment).coins_left == coins
+
+  plans.every_win_is_the_solution(win, game.offer.solution)
 }
