@@ -24,6 +24,14 @@ Type `buy` or `pass`, or several moves at once, as in `p b p`. `undo` and `rewin
 and whose purse to watch, if anyone's still matters. `next` and `auction 7` change the auction, `help`
 has the full rules, and `quit` leaves.
 
+If you're stuck, `hint more` says what `hint` does, and adds a target for that purse:
+
+    You can still win from here. Watch Otto's purse.
+    Get Otto down to 4 coins by crate 5.
+
+If you go on to win, Otto has just 4 coins when crate 5 comes up, and you buy it. Only a rival who would
+explain your win has a target, and only until its crate has gone. Otherwise you get the plain hint.
+
 When you win, the game shows where a rival's coins went:
 
     You let Otto have crate 1 at 10.
@@ -81,6 +89,10 @@ Hints and wins
   remaining winning moves would fail. Nobody is named only when no purse matters. It's the first rival
   whose purse matters among those who would explain your win, and otherwise the first of the richest whose
   purses do.
+- `hint more` says exactly what `hint` does, and at most one line more. It adds a target just when the
+  hint names a rival who would explain your win, and the purchase that's picked for them hasn't gone.
+- However you go on to win, that rival has just the target's coins when its crate comes up, and you buy
+  that crate. They're the same coins and crate that are worked out to explain the win.
 - Each overspend that explains your win is in your own ledger. You gave the rival a crate that you needed
   and could pay for. Later you bought a needed one, and they'd have raised its price if they had just
   been handed back what they paid for the last such crate. The earliest such purchase for that rival is
@@ -104,8 +116,9 @@ that no auction gets past those checks unless:
   one that wins.
 
 ## What's only tested
-The proofs begin at a parsed command. Of what's printed, they cover only a hint's sentence, as the
-session hands it to `main`. For the rest, a separate model reads the board's text and plays by it.
+The proofs begin at a parsed command. Of what's printed, they cover only a hint's sentence and its
+target, as the session hands them to `main`. For the rest, a separate model reads the board's text and
+plays by it.
 - That the board prints the habits that the bids follow, and that the block shows the right purses,
   bids and price, what a rival who is short would pay, what you still need, and when there's none to
   spare. The model is compared with the game on every possible play of auctions 1 to 17, of banquets
@@ -115,6 +128,8 @@ session hands it to `main`. For the rest, a separate model reads the board's tex
 - That the lines that explain a win print the right name and figures. They're compared with the model's,
   and read back against the printed ledger, in auctions 1 to 17, in banquets 1 to 8 and on every win of
   random small ones.
+- That a target's amount is worded rightly, as in "1 coin" or "0 coins". Both hints are compared with the
+  model's wherever you can stand in auctions 1 to 17 and banquets 1 to 8.
 - That the generator finds an auction for a number without panicking, and that it suits its level. It
   gives up after a million attempts, and the hardest level takes about 10,000 on average.
 - That a banquet has its 14 crates, four tempers and list of five, and is found soon. It takes about 50
