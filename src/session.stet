@@ -39,7 +39,7 @@ const help = """
   ledger       show every sale so far, and everyone's coins after it
   board        show the crates, and the rivals' habits
   hint         say whether you can still win, and where it went wrong
-  hint more    the same, with a target if there's one ahead: how low to get that
+  hint more    the same, with a target if there's one ahead: how low to get a
                rival's purse, and by which crate
   next         go on to the next auction, or in a banquet, the next banquet
   auction N    go to auction N
