@@ -64,6 +64,10 @@ usually in under half a second.
 ## What's proved
 From here on, "auction" covers banquets too, unless it has a number.
 
+The proofs cover what the game works out. Reading your command and printing the answer are only tested,
+and that includes announcing a win or a loss. The one exception is a hint, whose words are proved too,
+apart from how a target's coins are printed.
+
 Sales
 - Every bid is exactly what the rival's habits give: their usual price, moved by their temper, and cut
   to their coins and to 25. `src/habits.stet` states those rules apart from the code that bids.
@@ -82,27 +86,30 @@ Commands
   one. No other command changes anything, not even a hint.
 - Every command ends. None panics, except in generating an auction, or if the stack runs out.
 
-Hints and wins
+Explaining a win
+- Each overspend that explains your win is in your own ledger. You let the rival have a crate that you
+  needed and could pay for. Later you bought a needed crate, which would have cost more if they had just
+  been handed back the price of the last one that you let them have in that way. That doesn't always mean
+  that you needed the overspend to win.
+- To explain a banquet's win, the game picks every rival who overspent, each at your earliest such purchase.
+  They come in the order of those purchases, and for the same purchase, in the order in which you first
+  let them have such a crate. For any other win, it picks just the first.
+- The figures are your ledger's: the other crates that the rival bought before your purchase, in order,
+  what those cost in all, and the coins that were left. With the crate that you let go, they add up to the
+  rival's whole purse. The coins left are never more than you paid.
+
+Hints
 - Until you've won, a hint says that you can still win exactly when you can. If you can't, the crate
   that it names is the last from which you could, and rewinding to it makes the auction winnable again.
-- The rival whom a hint names has a purse that matters: if they alone had 999 coins from here on, your
-  remaining winning moves would fail. Nobody is named only when no purse matters. It's the first rival
-  whose purse matters among those who would explain your win, and otherwise the first of the richest whose
-  purses do.
-- `hint more` says exactly what `hint` does, and at most one line more. It adds a target just when the
-  hint names a rival who would explain your win, and the purchase that's picked for them hasn't gone.
+- While you can still win, a hint names a rival whose purse matters, if there is one, and otherwise nobody.
+  A purse matters if your remaining winning moves would fail with 999 coins in it, so even an empty one
+  can matter. No rival has more than 999 coins, and nobody with that many could run short.
+- Of the rivals whose purses matter, it names the first who would explain your win. If none would, it
+  names the richest, and a tie goes to the one who is listed first.
+- `hint more` says exactly what `hint` does, and at most one line more, the target. It adds that just when
+  the hint names a rival who would explain your win by a crate that's on the block or still to come.
 - However you go on to win, that rival has just the target's coins when its crate comes up, and you buy
-  that crate. They're the same coins and crate that are worked out to explain the win.
-- Each overspend that explains your win is in your own ledger. You gave the rival a crate that you needed
-  and could pay for. Later you bought a needed one, and they'd have raised its price if they had just
-  been handed back what they paid for the last such crate. The earliest such purchase for that rival is
-  the one that's picked.
-- At a banquet, every rival who overspent is picked, once each, in the order of those purchases, and at one
-  purchase, in the order in which you first gave them such a crate. Elsewhere only the first is picked.
-- The figures worked out to explain each are your ledger's: every other crate that the rival bought before
-  your purchase, in order, what those cost in all, and the coins that were left. With the crate that you
-  let go, they add up to the rival's whole purse. The coins left are never more than you paid.
-- In an offered auction, a rival who is imagined with 999 coins never runs short, and is no poorer for it.
+  that crate. They're the same coins and crate that explain the win.
 
 ## What's checked at run time
 Each auction is checked before it's offered, and the generator tries another if it fails. It's proved
@@ -116,20 +123,18 @@ that no auction gets past those checks unless:
   one that wins.
 
 ## What's only tested
-The proofs begin at a parsed command. Of what's printed, they cover only a hint's sentence and its
-target, as the session hands them to `main`. For the rest, a separate model reads the board's text and
-plays by it.
+To test what's printed, a separate model reads the board's text and plays by it.
 - That the board prints the habits that the bids follow, and that the block shows the right purses,
   bids and price, what a rival who is short would pay, what you still need, and when there's none to
   spare. The model is compared with the game on every possible play of auctions 1 to 17, of banquets
   1 to 8, and of random small ones.
 - That a loss gives the right fish and counts, on every play of banquets 1 to 8.
 - That the ledger shows the right sales and purses, in random sittings at auctions 9 and 12 and banquet 1.
-- That the lines that explain a win print the right name and figures. They're compared with the model's,
-  and read back against the printed ledger, in auctions 1 to 17, in banquets 1 to 8 and on every win of
-  random small ones.
-- That a target's amount is worded rightly, as in "1 coin" or "0 coins". Both hints are compared with the
-  model's wherever you can stand in auctions 1 to 17 and banquets 1 to 8.
+- That the lines that explain a win print the right rivals, in order, with the right figures. They're
+  compared with the model's, and read back against the printed ledger, in auctions 1 to 17, in banquets
+  1 to 8 and on every win of random small ones.
+- That a target's coins are printed rightly, both the number and "coin" or "coins". Both hints are compared
+  with the model's wherever you can stand in auctions 1 to 17 and banquets 1 to 8.
 - That the generator finds an auction for a number without panicking, and that it suits its level. It
   gives up after a million attempts, and the hardest level takes about 10,000 on average.
 - That a banquet has its 14 crates, four tempers and list of five, and is found soon. It takes about 50
