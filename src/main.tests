@@ -632,3 +632,36 @@ test "a target whose crate has gone isn't given, until a rewind brings it back" 
     expect hint_more_after("--banquet 1", "p p p b p p b p p b b p p") == "{watch("Nell")}\n"
   })
 }
+
+// Types the input a line at a time, and returns the whole answer to each `hint` and `hint more`.
+fn advice_in(arguments: Str, input: Str) -> List<Text> {
+  process = start_command(arguments)
+  expect becomes_true(1s, () => not process.stdout().is_empty())
+
+  var advice = List<Text>()
+  for line in input.lines() {
+    seen = process.stdout().size
+    process.type_text("{line}\n")
+    expect becomes_true(1s, () => process.stdout().size > seen)
+    if line.starts_with("hint") { advice.push(process.stdout()[seen..].trim_suffix("\n")) }
+  }
+
+  process.close_input()
+  expect process.wait_for_exit(1s) == 0
+  advice
+}
+
+test "a target that's already met says so, up to its crate and until a rewind" with scenarios {
+  set_time_limit(120s)
+  with_game(() => {
+    to_do = "{watch("Marta")}\nGet Marta down to 4 coins by crate 7."
+    done = "{watch("Marta")}\nMarta is already down to 4 coins, low enough for crate 7."
+    expect advice_in("22", "hint more\np p p\nhint more\np b p\nhint more\nrewind\nhint more\n")
+      == [to_do, done, done, to_do]
+    expect advice_in("39", "p p p\nhint more\nhint\nundo\nhint more\n") == [
+      "{watch("Kofi")}\nKofi is already down to 1 coin, low enough for crate 7.",
+      watch("Kofi"),
+      "{watch("Kofi")}\nGet Kofi down to 1 coin by crate 7.",
+    ]
+  })
+}
