@@ -219,6 +219,10 @@ pub fn Model.target_for(self, name: Str, explained: [(Text, Text)]) -> Text? {
   numbers = last_line.words().filter_map(word => word.trim_chars(".").to_int())
   [left, _, crate] = numbers else panic("the last line has three numbers")
   if crate <= @sales.size { return none }
+  if @bidders.any(bidder => bidder.name == name and bidder.coins == left) {
+    return "{name} is already down to {in_coins(left)}, low enough for crate {crate}."
+  }
+
   "Get {name} down to {in_coins(left)} by crate {crate}."
 }
 

@@ -270,7 +270,17 @@ spec fn Session.is_hint_with_target(self, text: Str) -> Bool {
   moment = @target() else return text == @hint()
   name = @market.auction.rivals[moment.seat].name
   coins = @offer.ending.as_of(moment.bargain).rival_coins(moment.seat)
-  text == "{@hint()}\nGet {name} down to {screen.coins(coins)} by crate {moment.bargain + 1}."
+  coins_now = @market.rival_coins(moment.seat)
+  crate = moment.bargain + 1
+
+  // The player is told to get a purse down only if it's too high, and that it's down only if it is.
+  if coins_now > coins {
+    return text == "{@hint()}\nGet {name} down to {screen.coins(coins)} by crate {crate}."
+  }
+
+  coins_now == coins
+    and text
+      == "{@hint()}\n{name} is already down to {screen.coins(coins)}, low enough for crate {crate}."
 }
 
 fn Session.hint_with_target(self) -> Text {
