@@ -26,6 +26,7 @@ Here and below, "auction" covers banquets too, unless it says "numbered auction"
 13. Every banquet has at least 200 plays. Just one wins, and at least two rivals overspend in it.
 14. `hint more` begins with exactly what `hint` says.
 15. If I go on to win, the rival has just the target's coins when its crate comes up, and I buy that crate.
+16. `hint more` tells me to get a purse down only if that purse is above its target.
 
 ## Other rules
 - A crate opens at 25 and falls to 1. If nobody takes it, it goes unsold.
@@ -51,7 +52,8 @@ Here and below, "auction" covers banquets too, unless it says "numbered auction"
   and a tie goes to the one who is listed first. If no purse matters, it names nobody.
 - `hint more` adds a target only if the hint names a rival whom the lines that explain the win name too.
   Its coins and crate are those of that rival's last line there. It's given while that crate is on the
-  block or still to come, and not once it has gone.
+  block or still to come, and not once it has gone. If the rival has those coins already, even with that
+  crate on the block, the line says so and asks for nothing.
 - A rival overspends if the cook buys a needed crate that would have cost more, had that rival just been
   handed back the price of their lure. A rival's lure is the latest crate that the cook needed, could pay
   for and let them have.

@@ -571,7 +571,8 @@ test "hint more adds a target up to its crate, however often it's asked" with sc
   with_game(() => {
     target = "{watch("Otto")}\nGet Otto down to 4 coins by crate 5.\n"
     expect answers("hint more\nhint\n") == "{target}{watch("Otto")}\n"
-    expect answer_after("1", "p b p p", "hint more\nhint more") == target.repeat(2)
+    expect answer_after("1", "p b p p", "hint more\nhint more")
+      == "{watch("Otto")}\nOtto is already down to 4 coins, low enough for crate 5.\n".repeat(2)
     expect hint_more_after("1", "p p p p\nhint more\nrewind 2") == target
     expect answers("help\n").contains("\nhint more ")
   })
@@ -626,7 +627,7 @@ test "a target whose crate has gone isn't given, until a rewind brings it back" 
     // Bram is down to 7 coins already, and now has to spend those too.
     expect hint_more_after("6", "p b") == "{watch("Bram")}\n"
     expect hint_more_after("6", "p b\nundo")
-      == "{watch("Bram")}\nGet Bram down to 7 coins by crate 2.\n"
+      == "{watch("Bram")}\nBram is already down to 7 coins, low enough for crate 2.\n"
 
     // Nell's crate was 10, and has gone by the time that a hint first names her.
     expect hint_more_after("--banquet 1", "p p p b p p b p p b b p p") == "{watch("Nell")}\n"

@@ -353,3 +353,9 @@ pub fn rewinding_restores(market: Market, moves: [Move]) -> Bool {
   later.rewind(market.turn())
   later == market
 }
+
+pub proof fn purses_never_grow(market: Market, seat: Size, earlier: Size, later: Size) {
+  require seat < market.auction.rivals.size, earlier <= later <= market.turn()
+
+  claim market.as_of(earlier).rival_coins(seat) >= market.as_of(later).rival_coins(seat)
+}

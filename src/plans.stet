@@ -220,3 +220,19 @@ pub proof fn every_win_is_the_solution(ending: Market, solution: [Move]) {
   // there.
   prove solution == ending.ledger.map(sale => market.move_of(sale))
 }
+
+// If only one plan wins, then whoever can still win has followed that plan so far.
+pub proof fn winnable_is_on_the_way(market: Market, plan: [Move], solution: [Move]) {
+  require market.is_fairly_played(), is_winning(market, plan)
+  require is_winning(Market(market.auction), solution), is_forced(Market(market.auction), solution)
+  decreases market.auction.crates.size - market.turn()
+
+  spec ending = outcome(Market(market.auction), solution)
+  claim market.turn() <= ending.turn() and market == ending.as_of(market.turn())
+
+  if market.status() == :won {
+    every_win_is_the_solution(market, solution)
+  } else if market.after(plan[0]) is some(next) {
+    winnable_is_on_the_way(next, plan[1..], solution)
+  }
+}

@@ -259,10 +259,19 @@ fn Session.target(self) -> Overspend? {
     named.bargain >= @market.turn() and plans.is_winnable(@market)
   }
 
+  // A purse is never below its target, since the player is on the way to the offer's ending.
+  claim if result is some(named) {
+    @market.rival_coins(named.seat) >= @offer.ending.as_of(named.bargain).rival_coins(named.seat)
+  }
+
   plan = try plans.find_plan(@market)
   seat = try hints.rival_to_watch(@market, plan, favorites: @overspenders())
   moment = try @explained_overspends().first_where(moment => moment.seat == seat)
-  if moment.bargain < @market.turn() { none } else { moment }
+  if moment.bargain < @market.turn() { return none }
+
+  proof plans.winnable_is_on_the_way(@market, plan, @offer.solution)
+  proof market.purses_never_grow(@offer.ending, moment.seat, @market.turn(), moment.bargain)
+  moment
 }
 
 // Whether the text is the plain hint, and then just the line for the target, if there is one.
@@ -287,7 +296,7 @@ fn Session.hint_with_target(self) -> Text {
   claim @is_hint_with_target(result)
 
   moment = @target() else return @hint()
-  "{@hint()}\n{screen.target(@offer.ending, moment)}"
+  "{@hint()}\n{screen.target(@market, @offer.ending, moment)}"
 }
 
 fn Session.prompt(self) -> Text {
