@@ -666,3 +666,23 @@ test "a target that's already met says so, up to its crate and until a rewind" w
     ]
   })
 }
+
+test "a hint moves on from an empty purse, and so does the target" with scenarios {
+  set_time_limit(120s)
+  with_game(() => {
+    input = "p p b\nhint more\np\nhint\nhint more\np p p b p p\nhint more\n"
+    expect advice_in("--banquet 11", input) == [
+      "{watch("Pavel")}\nGet Pavel down to 0 coins by crate 8.",
+      watch("Yuki"),
+      "{watch("Yuki")}\nGet Yuki down to 13 coins by crate 8.",
+      "{watch("Otto")}\nGet Otto down to 5 coins by crate 13.",
+    ]
+  })
+}
+
+test "a hint names nobody when only an empty purse matters" with scenarios {
+  set_time_limit(120s)
+  with_game(() => {
+    expect advice_in("3", "p p b p\nhint\n") == ["You can still win from here."]
+  })
+}
