@@ -171,7 +171,7 @@ pub fn Model.rival_to_watch(self, plan: Str, overspenders: [Text]) -> Text? {
   for seat, bidder in @bidders {
     var imagined = copy self
     imagined.bidders[seat].coins = 999
-    if imagined.is_won_by(plan) { continue }
+    if bidder.coins == 0 or imagined.is_won_by(plan) { continue }
     mattering.push(bidder.name)
     if bidder.coins > most_coins {
       named = bidder.name

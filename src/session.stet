@@ -216,7 +216,7 @@ spec fn Session.is_true_hint(self, text: Str) -> Bool {
   plan = plans.find_plan(@market) else return false
   seat = hints.rival_to_watch(@market, plan, @overspenders())
     else return text == "You can still win from here."
-  hints.purse_matters(@market, plan, seat)
+  hints.is_worth_watching(@market, plan, seat)
     and text == "You can still win from here. Watch {@market.auction.rivals[seat].name}'s purse."
 }
 
