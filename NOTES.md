@@ -27,6 +27,7 @@ Here and below, "auction" covers banquets too, unless it says "numbered auction"
 14. `hint more` begins with exactly what `hint` says.
 15. If I go on to win, the rival has just the target's coins when its crate comes up, and I buy that crate.
 16. `hint more` tells me to get a purse down only if that purse is above its target.
+17. A hint never names a rival who has no coins.
 
 ## Other rules
 - A crate opens at 25 and falls to 1. If nobody takes it, it goes unsold.
@@ -47,9 +48,9 @@ Here and below, "auction" covers banquets too, unless it says "numbered auction"
 - A play is a series of passes, and buys that the cook can pay for, from the first crate to a win or a loss.
 - A rival's purse matters if the remaining winning moves would no longer win, were that one rival to
   hold 999 coins from the crate on the block onward, with all else the same.
-- While the cook can still win, a hint names the first rival in the lines that explain the win whose
-  purse matters. Otherwise it names whoever has the most coins now among those whose purses matter,
-  and a tie goes to the one who is listed first. If no purse matters, it names nobody.
+- While the cook can still win, a hint chooses among the rivals who have at least 1 coin now and whose
+  purses matter. It names the first of them in the lines that explain the win. Otherwise it names whichever
+  has the most coins now, and a tie goes to the one who is listed first. If there are none, it names nobody.
 - `hint more` adds a target only if the hint names a rival whom the lines that explain the win name too.
   Its coins and crate are those of that rival's last line there. It's given while that crate is on the
   block or still to come, and not once it has gone. If the rival has those coins already, even with that

@@ -18,7 +18,7 @@ spec fn ranks_first(market: Market, seat: Size, other: Size) -> Bool {
     or (market.rival_coins(seat) == market.rival_coins(other) and seat <= other)
 }
 
-// Returns the seat of the rival to watch, or none if no rival's purse matters to the plan.
+// Returns the seat of the rival to watch, or none if nobody is worth watching.
 pub fn rival_to_watch(market: Market, plan: [Move], favorites: [Size]) -> Size? {
   require every seat in favorites { seat < market.auction.rivals.size }
   proved require plans.is_winning(market, plan)
@@ -44,18 +44,20 @@ pub fn rival_to_watch(market: Market, plan: [Move], favorites: [Size]) -> Size? 
   }
 
   for seat in favorites {
+    if market.rival_coins(seat) == 0 { continue }
     if not plans.wins(market.with_deep_purse(seat), plan) { return seat }
   }
 
   var richest: Size? = none
   for seat in 0..market.auction.rivals.size {
-    invariant if richest is some(best) { best < seat and purse_matters(market, plan, best) }
+    invariant if richest is some(best) { best < seat and is_worth_watching(market, plan, best) }
     invariant every earlier in 0..seat {
-      if purse_matters(market, plan, earlier) {
+      if is_worth_watching(market, plan, earlier) {
         richest is some(best) and ranks_first(market, best, earlier)
       }
     }
 
+    if market.rival_coins(seat) == 0 { continue }
     if plans.wins(market.with_deep_purse(seat), plan) { continue }
     if richest is not some(best) or market.rival_coins(seat) > market.rival_coins(best) {
       richest = seat

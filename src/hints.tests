@@ -14,19 +14,26 @@ fn last_cod(a_coins: Coins, b_coins: Coins) -> Market {
 }
 
 test "a favorite is named while their purse matters, even if another is richer" {
-  expect rival_to_watch(last_cod(5, 0), [:buy], favorites: [2]) == 2
+  expect rival_to_watch(last_cod(5, 1), [:buy], favorites: [2]) == 2
 }
 
 test "of several favorites, it's the first whose purse matters" {
-  expect rival_to_watch(last_cod(5, 0), [:buy], favorites: [0, 2, 1]) == 2
-  expect rival_to_watch(last_cod(0, 5), [:buy], favorites: [1, 2]) == 1
+  expect rival_to_watch(last_cod(5, 1), [:buy], favorites: [0, 2, 1]) == 2
+  expect rival_to_watch(last_cod(1, 5), [:buy], favorites: [1, 2]) == 1
 }
 
 test "otherwise it's the richest whose purse matters, and a tie goes to the earlier seat" {
   expect rival_to_watch(last_cod(4, 5), [:buy], favorites: [0]) == 2
   expect rival_to_watch(last_cod(5, 4), [:buy], favorites: [0]) == 1
   expect rival_to_watch(last_cod(5, 5), [:buy], favorites: [0]) == 1
-  expect rival_to_watch(last_cod(0, 0), [:buy], favorites: [0]) == 1
+  expect rival_to_watch(last_cod(1, 1), [:buy], favorites: [0]) == 1
+}
+
+test "a rival with no coins isn't named, favorite or not" {
+  expect rival_to_watch(last_cod(5, 0), [:buy], favorites: [2]) == 1
+  expect rival_to_watch(last_cod(5, 0), [:buy], favorites: [0, 2, 1]) == 1
+  expect rival_to_watch(last_cod(0, 5), [:buy], favorites: [1, 2]) == 2
+  expect rival_to_watch(last_cod(0, 0), [:buy], favorites: [0]) is none
 }
 
 test "a purse doesn't matter for what it would have changed in earlier sales" {
