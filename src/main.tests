@@ -686,3 +686,37 @@ test "a hint names nobody when only an empty purse matters" with scenarios {
     expect advice_in("3", "p p b p\nhint\n") == ["You can still win from here."]
   })
 }
+
+test "a cook who can't pay is told to pass, has to type it, and can take it back" with scenarios {
+  with_game(() => {
+    block = """
+      Crate 1 of 6: crab, on your list
+        Yuki  19 coins  bids 12
+        Bram  24 coins  bids 13
+        25 24 23 22 21 20 19 18 17 16 15 14 13!
+      Bram reaches for it. You have 12 coins, and need crab and tuna.
+      You can't pay 13, so pass.
+      """
+    run = run_command("2", input: "rewind\nb\nhint\np\nundo\n")
+    expect run.stdout.cut_text("another rival get it.\n\n").1 == """
+      {block}
+      You're already at the first crate.
+      You can't pay for crate 1, so it's still on the block.
+
+      {block}
+      You can still win from here. Watch Yuki's purse.
+      Bram takes crate 1 (crab) at 13, and has 11 coins left.
+
+      Crate 2 of 6: hake
+        Yuki  19 coins  doesn't want it
+        Bram  11 coins  bids 11, all they have, but would pay 14
+        25 24 23 22 21 20 19 18 17 16 15 14 13 12 11!
+      Bram reaches for it. You have 12 coins, and need crab and tuna.
+      Buy at 11, or pass?
+      Back to crate 1.
+
+      {block}
+
+      """
+  })
+}
