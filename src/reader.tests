@@ -311,6 +311,10 @@ pub fn Model.check_block(self, block: Str) {
   taker = @taker().map(seat => "{@bidders[seat].name} reaches for it.") else "Nobody stirs."
   expect block.contains(" {price}!\n{taker} You have {@coins} coin")
   expect block.contains("Buy at {price}, or pass?") == (price <= @coins)
+  expect block.ends_with("\nYou can't pay {price}, so pass.") == (price > @coins)
+
+  // The block doesn't know whether the player has gone wrong, so it mustn't suggest going back.
+  expect not block.contains("rewind") and not block.contains("undo")
 }
 
 // Every number in a rival's line has to be true: their coins, any bid, and if they're short, what
