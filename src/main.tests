@@ -516,7 +516,7 @@ test "a line of moves at a banquet stops at a crate that the cook can't pay for"
         Kofi   24 coins  bids 5
         25 24 23 22 21 20 19 18 17 16 15 14 13 12 11 10!
       Nell reaches for it. You have 5 coins, and need 2 crab and squid.
-      You can't pay 10: pass, or rewind.
+      You can't pay 10, so pass.
 
       """
   })

@@ -116,7 +116,7 @@ pub fn block(market: Market) -> Text {
   choice = if market.can_afford() {
     "Buy at {price}, or pass?"
   } else {
-    "You can't pay {price}: pass, or rewind."
+    "You can't pay {price}, so pass."
   }
 
   [

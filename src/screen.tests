@@ -52,7 +52,7 @@ test "the block says why a bid has moved, and when the cook can't pay" {
       D    1 coin  doesn't want it
       25!
     B reaches for it. You have 8 coins, and need crab.
-    You can't pay 25: pass, or rewind.
+    You can't pay 25, so pass.
     """
 }
 
