@@ -720,3 +720,42 @@ test "a cook who can't pay is told to pass, has to type it, and can take it back
       """
   })
 }
+
+const no_target = "There's no target for now."
+
+test "hint more says that there's no target once its crate has gone" with scenarios {
+  set_time_limit(120s)
+  with_game(() => {
+    expect advice_in("6", "p\nhint more\nb\nhint more\nhint\n") == [
+      "{watch("Bram")}\nBram is already down to 7 coins, low enough for crate 2.",
+      "{watch("Bram")}\n{no_target}",
+      watch("Bram"),
+    ]
+
+    marta = "{watch("Marta")}\nGet Marta down to 0 coins by crate 7."
+    otto = "{watch("Otto")}\n{no_target}"
+    input = "p p p b p\nhint more\np b\nhint\nhint more\np\nhint more\nrewind 6\nhint more\n"
+    expect advice_in("--banquet", input) == [marta, watch("Otto"), otto, otto, marta]
+  })
+}
+
+test "hint more says that there's no target only while there's a win to play for" with scenarios {
+  set_time_limit(120s)
+  with_game(() => {
+    expect advice_in("7", "p p\nhint more\np\nhint more\np\nhint more\n") == [
+      "{watch("Marta")}\nGet Marta down to 0 coins by crate 5.",
+      "{watch("Bram")}\n{no_target}",
+      "No plan wins from here. It slipped away at crate 4, so type: rewind 4",
+    ]
+
+    win = """
+      You let Yuki have crate 2 at 7.
+      Yuki also spent 20 coins on crates 1 and 4.
+      That left Yuki 0 coins, too few to top the 6 that you paid for crate 5.
+      Your list is complete, with 0 coins to spare. Dinner is served!
+      Type next for another auction.
+      """
+    expect advice_in("3", "p p b p\nhint\nhint more\nb\nhint more\n")
+      == ["You can still win from here.", "You can still win from here.\n{no_target}", win]
+  })
+}
