@@ -274,9 +274,11 @@ fn Session.target(self) -> Overspend? {
   moment
 }
 
-// Whether the text is the plain hint, and then just the line for the target, if there is one.
+// Whether the text is the plain hint, and then just one line while there's a win to play for.
 spec fn Session.is_hint_with_target(self, text: Str) -> Bool {
-  moment = @target() else return text == @hint()
+  if @market.status() == :won or not plans.is_winnable(@market) { return text == @hint() }
+
+  moment = @target() else return text == "{@hint()}\nThere's no target for now."
   name = @market.auction.rivals[moment.seat].name
   coins = @offer.ending.as_of(moment.bargain).rival_coins(moment.seat)
   coins_now = @market.rival_coins(moment.seat)

@@ -23,7 +23,7 @@ fn compare_all_hints(
     expect hint == "You can still win from here.{advice else ""}"
 
     target = if named is some(name) { model.target_for(name, explained) } else { none }
-    expect more == if target is some(line) { "{hint}\n{line}" } else { hint }
+    expect more == "{hint}\n{target else "There's no target for now."}"
   } else {
     expect hint
       == "No plan wins from here. It slipped away at crate {crate}, so type: rewind {crate}"
