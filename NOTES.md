@@ -1,11 +1,7 @@
 # Notes
 
 ## Open questions
-- What should `hint more` add once the target's crate has gone? A hint can still name that rival, since
-  their purse matters to a later crate, and the ticket's words would then add the old target. In auction
-  6, after `p b`, that's "Get Bram down to 7 coins by crate 2." But crate 3 is on the block, Bram has 7
-  coins already, and the win needs him to spend them all. That breaks rule 7, so for now nothing is added.
-  A later target for that rival might help more, but the lines that explain the win don't give one.
+None.
 
 ## What must always hold
 Here and below, "auction" covers banquets too, unless it says "numbered auction".
@@ -26,7 +22,8 @@ Here and below, "auction" covers banquets too, unless it says "numbered auction"
 13. Every banquet has at least 200 plays. Just one wins, and at least two rivals overspend in it.
 14. `hint more` begins with exactly what `hint` says.
 15. If I go on to win, the rival has just the target's coins when its crate comes up, and I buy that crate.
-16. `hint more` tells me to get a purse down only if that purse is above its target.
+16. While I can still win and haven't yet, `hint more` adds exactly one line, and it tells me to get a purse
+    down only if that purse is above its target.
 17. A hint never names a rival who has no coins.
 
 ## Other rules
@@ -55,6 +52,8 @@ Here and below, "auction" covers banquets too, unless it says "numbered auction"
   Its coins and crate are those of that rival's last line there. It's given while that crate is on the
   block or still to come, and not once it has gone. If the rival has those coins already, even with that
   crate on the block, the line says so and asks for nothing.
+- A rival never gets a later target. Without one, `hint more` adds "There's no target for now." It adds
+  nothing once the cook has won, or when no plan wins.
 - A rival overspends if the cook buys a needed crate that would have cost more, had that rival just been
   handed back the price of their lure. A rival's lure is the latest crate that the cook needed, could pay
   for and let them have.

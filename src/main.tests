@@ -567,6 +567,8 @@ fn hint_more_after(arguments: Str, moves: Str) -> Text {
   answer_after(arguments, moves, "hint more")
 }
 
+const no_target = "There's no target for now."
+
 test "hint more adds a target up to its crate, however often it's asked" with scenarios {
   with_game(() => {
     target = "{watch("Otto")}\nGet Otto down to 4 coins by crate 5.\n"
@@ -603,11 +605,11 @@ test "at a banquet, each rival who explains the win has a target" with scenarios
   })
 }
 
-test "hint more adds nothing for another rival, or for nobody" with scenarios {
+test "hint more has no target for another rival, or for nobody" with scenarios {
   set_time_limit(120s)
   with_game(() => {
-    expect hint_more_after("10", "p p p b p p b") == "{watch("Bram")}\n"
-    expect hint_more_after("25", "b p p p p b p") == "You can still win from here.\n"
+    expect hint_more_after("10", "p p p b p p b") == "{watch("Bram")}\n{no_target}\n"
+    expect hint_more_after("25", "b p p p p b p") == "You can still win from here.\n{no_target}\n"
   })
 }
 
@@ -625,12 +627,13 @@ test "a target whose crate has gone isn't given, until a rewind brings it back" 
   set_time_limit(120s)
   with_game(() => {
     // Bram is down to 7 coins already, and now has to spend those too.
-    expect hint_more_after("6", "p b") == "{watch("Bram")}\n"
+    expect hint_more_after("6", "p b") == "{watch("Bram")}\n{no_target}\n"
     expect hint_more_after("6", "p b\nundo")
       == "{watch("Bram")}\nBram is already down to 7 coins, low enough for crate 2.\n"
 
     // Nell's crate was 10, and has gone by the time that a hint first names her.
-    expect hint_more_after("--banquet 1", "p p p b p p b p p b b p p") == "{watch("Nell")}\n"
+    expect hint_more_after("--banquet 1", "p p p b p p b p p b b p p")
+      == "{watch("Nell")}\n{no_target}\n"
   })
 }
 
@@ -720,8 +723,6 @@ test "a cook who can't pay is told to pass, has to type it, and can take it back
       """
   })
 }
-
-const no_target = "There's no target for now."
 
 test "hint more says that there's no target once its crate has gone" with scenarios {
   set_time_limit(120s)

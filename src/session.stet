@@ -297,7 +297,8 @@ spec fn Session.is_hint_with_target(self, text: Str) -> Bool {
 fn Session.hint_with_target(self) -> Text {
   claim @is_hint_with_target(result)
 
-  moment = @target() else return @hint()
+  if @market.status() == :won or plans.find_plan(@market) is none { return @hint() }
+  moment = @target() else return "{@hint()}\nThere's no target for now."
   "{@hint()}\n{screen.target(@market, @offer.ending, moment)}"
 }
 
