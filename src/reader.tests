@@ -165,13 +165,19 @@ pub fn Model.with_rich_rivals(self) -> Model {
   Model { ..self, bidders: @bidders.map(bidder => Bidder { ..bidder, coins: 1_000_000 }) }
 }
 
+// Whether the plan would fail if this rival had 999 coins now.
+pub fn Model.purse_matters(self, name: Str, plan: Str) -> Bool {
+  seat = @bidders.find_where(bidder => bidder.name == name) else panic("the rival is on the board")
+  var imagined = copy self
+  imagined.bidders[seat].coins = 999
+  not imagined.is_won_by(plan)
+}
+
 // Whom a hint should name, if the plan is the rest of the winning moves.
 pub fn Model.rival_to_watch(self, plan: Str, overspenders: [Text]) -> Text? {
   var named: Text? = none, most_coins = -1, mattering = List<Text>()
-  for seat, bidder in @bidders {
-    var imagined = copy self
-    imagined.bidders[seat].coins = 999
-    if bidder.coins == 0 or imagined.is_won_by(plan) { continue }
+  for bidder in @bidders {
+    if bidder.coins == 0 or not @purse_matters(bidder.name, plan) { continue }
     mattering.push(bidder.name)
     if bidder.coins > most_coins {
       named = bidder.name

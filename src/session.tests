@@ -92,6 +92,28 @@ test "a banquet's winner is told of every overspend that the model finds" {
   for lines in explanations { check_explanation(lines, screen.ledger(game.market)) }
 }
 
+// Wins the game, and returns the rivals who explain the win though their purses made no difference.
+fn wrongly_credited(series: Series, number: Number) -> List<Text> {
+  var game = Session(series, number)
+  model = read_board(screen.board(game.market))
+  [plan] = model.winning_plans() else panic("just one plan wins")
+  ending = game.respond(:moves(game.offer.solution)) else panic("a win doesn't end the game")
+  credited = ending.lines()
+    .filter_map(line => line.strip_prefix("You let ").map(rest => "{rest.cut(' ').0}"))
+  expect not credited.is_empty()
+  credited.filter(name => not model.purse_matters(name, plan))
+}
+
+test "an auction's win isn't credited to a rival who made no difference" {
+  set_time_limit(120s)
+  expect wrongly_credited(:auction, each(2402, 4013115311796737718)) == []
+}
+
+test "a banquet's win isn't credited to a rival who made no difference" {
+  set_time_limit(120s)
+  expect wrongly_credited(:banquet, each(137, 149, 391, 482, 569)) == []
+}
+
 type Crate = Int where -1 <= it <= 15
 type Step = moves(List<Move>) | solve | undo | rewind(Crate) | hint | hint_more | board | reopen
 type Steps = List<Step> where it.size <= 20
