@@ -56,6 +56,11 @@ pub type Session { series: Series, number: Number, offer: Offer, market: Market 
   claim @market.is_fairly_played()
   claim if @series == :banquet { banquets.is_deep(@offer) }
 
+  // The winning moves would fail if any one rival who explains the win had started with 999 coins.
+  claim every moment in @explained_overspends() {
+    hints.purse_matters(Market(@offer.auction), @offer.solution, moment.seat)
+  }
+
 pub fn Session.new(series: Series, number: Number) -> Session {
   claim result.series == series and result.number == number
   claim if series == :auction { result.offer == generator.offer(number) }
