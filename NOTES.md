@@ -25,6 +25,7 @@ Here and below, "auction" covers banquets too, unless it says "numbered auction"
 16. While I can still win and haven't yet, `hint more` adds exactly one line, and it tells me to get a purse
     down only if that purse is above its target.
 17. A hint never names a rival who has no coins.
+18. My winning moves would fail if any one rival who explains the win had started with 999 coins.
 
 ## Other rules
 - A crate opens at 25 and falls to 1. If nobody takes it, it goes unsold.
@@ -67,6 +68,7 @@ Here and below, "auction" covers banquets too, unless it says "numbered auction"
 - The block says what a rival who has run short would pay with coins to spare, which is never above 25.
 - Nobody starts an auction with more than 999 coins, and it has at most 39 crates, so 999 coins never
   run short.
+- A number whose board would break rule 18 gets the next board that its search finds and that keeps it.
 - If a million attempts give no auction for a number, the game stops with a panic. No number is known
   or expected to do that.
 - A hint depends only on where the player stands, so rewinding brings back the earlier hint.

@@ -25,8 +25,9 @@ pub spec fn is_deep(found: Offer) -> Bool {
 pub fn offer(number: Number) -> Offer {
   claim terminates
   claim generator.takes_thought(result) and is_deep(result)
+  claim every moment in result.overspends { result.depends_on(moment) }
 
-  found = if number == 1 { check(first_banquet()) } else { search(number, generator.max_attempts) }
+  found = if number == 1 { first_offer() } else { search(number, generator.max_attempts) }
   found else panic("every number has a banquet that's fit to offer")
 }
 
@@ -35,6 +36,9 @@ pub fn offer(number: Number) -> Offer {
 // rivals, or fewer wants, hardly any draw has enough plays.
 fn search(number: Number, attempts: Size) -> Offer? {
   claim if result is some(found) { generator.takes_thought(found) and is_deep(found) }
+  claim if result is some(found) {
+    every moment in found.overspends { found.depends_on(moment) }
+  }
 
   var rng = random.new(number)
   for _ in 0..attempts {
@@ -52,7 +56,7 @@ fn attempt(edit rng: random.Rng) -> Offer? {
 
   // Spare coins keep the purse from giving away the bill, but they often let a second play win.
   auction.purse += rng.below(3)
-  check(auction) else exact
+  check_credit(check(auction) else exact)
 }
 
 fn draw_banquet(edit rng: random.Rng) -> Auction {
@@ -94,6 +98,14 @@ fn check(auction: Auction) -> Offer? {
   if plans.count_plays(Market(auction), limit: min_plays) < min_plays { return none }
   found
 }
+
+// Turns down a banquet whose win would be credited to a rival who made no difference. This isn't
+// part of `check`, since spare coins can change who overspends, and only the finished board counts.
+fn check_credit(take found: Offer) -> Offer? {
+  if found.overspends.all(moment => found.depends_on(moment)) { found } else { none }
+}
+
+fn first_offer() -> Offer? { check_credit(try check(first_banquet())) }
 
 // The owner chose this board.
 fn first_banquet() -> Auction {

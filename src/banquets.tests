@@ -34,7 +34,9 @@ fn check_promises(number: Number) {
 
   winners = model.winning_plans()
   expect winners.size == 1
-  expect model.explain_win(winners[0]).size >= 2
+  explained = model.explain_win(winners[0])
+  expect explained.size >= 2
+  for (name, _) in explained { expect model.purse_matters(name, winners[0]) }
   expect not model.grabbing_wins()
   expect not model.waiting_wins()
   expect not model.without_tempers().winning_plans().has(winners[0])
@@ -44,6 +46,11 @@ fn check_promises(number: Number) {
 test "the first banquets and the last keep every promise" {
   set_time_limit(120s)
   check_promises(each(1, 2, 3, 4, 5, 6, 7, 8, Int.max_value()))
+}
+
+test "a banquet that replaces one whose win was wrongly credited keeps every promise" {
+  set_time_limit(120s)
+  check_promises(each(137, 149, 391, 482, 569))
 }
 
 test "any banquet keeps every promise" (number: Number) {

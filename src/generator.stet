@@ -49,15 +49,21 @@ pub fn offer(number: Number) -> Offer {
   claim terminates
   claim takes_thought(result)
 
+  // Only the first overspend explains a numbered auction's win.
+  claim result.depends_on(result.overspends[0])
+
   search(number, max_attempts) else panic("every level has auctions that are fit to offer")
 }
 
 fn search(number: Number, attempts: Size) -> Offer? {
-  claim if result is some(found) { takes_thought(found) }
+  claim if result is some(found) {
+    takes_thought(found) and found.depends_on(found.overspends[0])
+  }
 
   var rng = random.new(number)
   for _ in 0..attempts {
-    if attempt(edit rng, number) is some(found) { return found }
+    found = attempt(edit rng, number) else continue
+    if found.depends_on(found.overspends[0]) { return found }
   }
 
   none

@@ -35,6 +35,13 @@ test "an old salt has to buy a crate just to deny it to a rival" {
   expect found.solution.count(move => move == :buy) > found.auction.list.size
 }
 
+test "an auction keeps its board if the rival who made no difference doesn't explain the win" {
+  set_time_limit(120s)
+  found = offer(796)
+  expect found.auction.rivals.map(rival => rival.name) == ["Nell", "Yuki", "Pavel"]
+  expect found.overspends.map(moment => found.depends_on(moment)) == [true, false]
+}
+
 test "the least purse is the bill of the cheapest plan" {
   auction = Auction { ..offer(1).auction, purse: 99 }
   least = least_purse(auction) else panic("auction 1 can be won")

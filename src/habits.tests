@@ -2,6 +2,7 @@
 import ./auction { Auction, Price, Temper }
 import ./generator
 import ./market { Market, Move }
+import ./offers { Offer }
 import ./overspends
 import ./plans
 import ./reader { Model, check_explanation, read_board }
@@ -45,9 +46,7 @@ fn compare_all_plays(market: Market, model: Model) -> Bool {
   can_win
 }
 
-test "an offered auction plays as printed, has one winning plan, and needs an overspend" {
-  set_time_limit(120s)
-  offer = generator.offer(each(1..=17))
+fn check_promises(offer: Offer) {
   start = Market(offer.auction)
   model = read_board(screen.board(start))
   expect compare_all_plays(start, model)
@@ -57,6 +56,19 @@ test "an offered auction plays as printed, has one winning plan, and needs an ov
   expect offer.auction.rivals.all(rival => rival.temper == :steady)
     or not model.without_tempers().winning_plans().has(letters(offer.solution))
   expect model.with_rich_rivals().winning_plans().is_empty()
+}
+
+test "an offered auction plays as printed, has one winning plan, and needs an overspend" {
+  set_time_limit(120s)
+  check_promises(generator.offer(each(1..=17)))
+}
+
+test "an auction that replaces one whose win was wrongly credited is still an old salt's" {
+  set_time_limit(120s)
+  offer = generator.offer(each(2402, 4013115311796737718))
+  check_promises(offer)
+  expect (offer.auction.crates.size, offer.auction.rivals.size) == (9, 3)
+  expect offer.solution.count(move => move == :buy) > offer.auction.list.size
 }
 
 // Few kinds of fish and small purses, so that rivals clash and run short.

@@ -28,6 +28,13 @@ pub type Offer {
   // No plan would win if the rivals couldn't overspend.
   claim not plans.is_winnable(Market(with_deep_purses(@auction)))
 
+// Whether the solution would fail if the rival who overspent had started with 999 coins.
+pub fn Offer.depends_on(self, moment: Overspend) -> Bool {
+  require moment.seat < @auction.rivals.size
+
+  not plans.wins(Market(@auction).with_deep_purse(moment.seat), @solution)
+}
+
 pub type Flaw = too_large | unaffordable | grabbing_wins | several_plans | no_overspend
 
 pub fn check(take auction: Auction) -> Offer {
