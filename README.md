@@ -21,18 +21,26 @@ Auction 1 opens like this:
 
 Type `buy` or `pass`, or several moves at once, as in `p b p`. `undo` and `rewind 2` take sales back,
 `ledger` lists them, `board` shows the habits again, and `hint` says whether you can still win,
-and whose purse to watch, if anyone's still matters. `next` and `auction 7` change the auction, `help`
-has the full rules, and `quit` leaves.
+and whose purse to watch, if one that still matters has coins in it. `next` and `auction 7` change the
+auction, `help` has the full rules, and `quit` leaves.
+
+If a crate costs more than you have, the game says "You can't pay 13, so pass." You still type the pass.
+It doesn't mean that you've gone wrong, since most winning plans have such a crate.
 
 If you're stuck, `hint more` says what `hint` does, and adds a target for that purse:
 
     You can still win from here. Watch Otto's purse.
     Get Otto down to 4 coins by crate 5.
 
-If you go on to win, Otto has just 4 coins when crate 5 comes up, and you buy it. Only a rival who would
-explain your win has a target, and only until its crate has gone. Otherwise you get the plain hint.
+If you go on to win, Otto has just 4 coins when crate 5 comes up, and you buy it. Once he's down to 4,
+that line becomes:
 
-When you win, the game shows where a rival's coins went:
+    Otto is already down to 4 coins, low enough for crate 5.
+
+Only a rival who would explain your win has a target, and only until its crate has gone. Otherwise the
+line is "There's no target for now." If you've won, or no plan wins, you get just the plain hint.
+
+When you win, the game shows where a rival's coins went. It's always a rival whose purse made a difference:
 
     You let Otto have crate 1 at 10.
     Otto also spent 12 coins on crate 3.
@@ -57,9 +65,9 @@ kinds of fish, such as "3 crab, squid and tuna". You need a fish until you have 
 lose as soon as too few of its crates are left. The heading warns you when there's none to spare.
 
 There are at least 200 ways to play each banquet. Just one wins, and at least two rivals overspend in it.
-A win is explained for each of them, and a hint names the first of them whose purse still matters. All
-else works as in any auction. Banquet 1 is a fixed board. The others are generated from their numbers,
-usually in under half a second.
+A win is explained for each of them, and a hint names the first of them whose purse still matters and
+isn't empty. All else works as in any auction. Banquet 1 is a fixed board. The others are generated from
+their numbers, usually in under half a second.
 
 ## What's proved
 From here on, "auction" covers banquets too, unless it has a number.
@@ -89,8 +97,8 @@ Commands
 Explaining a win
 - Each overspend that explains your win is in your own ledger. You let the rival have a crate that you
   needed and could pay for. Later you bought a needed crate, which would have cost more if they had just
-  been handed back the price of the last one that you let them have in that way. That doesn't always mean
-  that you needed the overspend to win.
+  been handed back the price of the last one that you let them have in that way. The rival might have run
+  short even without that crate.
 - To explain a banquet's win, the game picks every rival who overspent, each at your earliest such purchase.
   They come in the order of those purchases, and for the same purchase, in the order in which you first
   let them have such a crate. For any other win, it picks just the first.
@@ -101,13 +109,16 @@ Explaining a win
 Hints
 - Until you've won, a hint says that you can still win exactly when you can. If you can't, the crate
   that it names is the last from which you could, and rewinding to it makes the auction winnable again.
-- While you can still win, a hint names a rival whose purse matters, if there is one, and otherwise nobody.
-  A purse matters if your remaining winning moves would fail with 999 coins in it, so even an empty one
-  can matter. No rival has more than 999 coins, and nobody with that many could run short.
-- Of the rivals whose purses matter, it names the first who would explain your win. If none would, it
-  names the richest, and a tie goes to the one who is listed first.
-- `hint more` says exactly what `hint` does, and at most one line more, the target. It adds that just when
-  the hint names a rival who would explain your win by a crate that's on the block or still to come.
+- While you can still win, a hint names a rival who has at least 1 coin and whose purse matters, if there
+  is one, and otherwise nobody. A purse matters if your remaining winning moves would fail with 999 coins
+  in it. No rival has more than 999 coins, and nobody with that many could run short.
+- Of those rivals, it names the first who would explain your win. If none would, it names the richest, and
+  a tie goes to the one who is listed first.
+- `hint more` says exactly what `hint` does. While you can still win and haven't yet, it adds just one line,
+  and otherwise none. That line is a target just when the hint names a rival who would explain your win by
+  a crate that's on the block or still to come. Otherwise it says that there's no target for now.
+- A target tells you to get a purse down just when that purse is above it. Otherwise the rival has exactly
+  the target's coins, and it says so.
 - However you go on to win, that rival has just the target's coins when its crate comes up, and you buy
   that crate. They're the same coins and crate that explain the win.
 
@@ -117,6 +128,7 @@ that no auction gets past those checks unless:
 - It can be won, by just one plan, which brings about an overspend.
 - Grabbing each needed fish at the first chance loses it, and so does waiting until there's none to spare.
 - Every plan would lose if each rival had 999 coins.
+- Its solution would fail if any one rival who explains the win had started with 999 coins.
 - Its solution would fail without the tempers, if there are any.
 - Nobody starts with more than 999 coins, and it has at most 39 crates.
 - If it's a banquet, the first too, it has at least 200 plays, and at least two rivals overspend in the
@@ -125,9 +137,9 @@ that no auction gets past those checks unless:
 ## What's only tested
 To test what's printed, a separate model reads the board's text and plays by it.
 - That the board prints the habits that the bids follow, and that the block shows the right purses,
-  bids and price, what a rival who is short would pay, what you still need, and when there's none to
-  spare. The model is compared with the game on every possible play of auctions 1 to 17, of banquets
-  1 to 8, and of random small ones.
+  bids and price, what a rival who is short would pay, what you still need, when there's none to
+  spare, and when you have to pass. The model is compared with the game on every possible play of auctions
+  1 to 17, of banquets 1 to 8, and of random small ones.
 - That a loss gives the right fish and counts, on every play of banquets 1 to 8.
 - That the ledger shows the right sales and purses, in random sittings at auctions 9 and 12 and banquet 1.
 - That the lines that explain a win print the right rivals, in order, with the right figures. They're

@@ -27,6 +27,7 @@ const help = """
   - The highest bid takes the crate, unless you buy it at that price. Between
     rivals, a tie goes to the one who is listed first.
   - A rival is denied when they bid on a crate, and you or another rival get it.
+  - If you can't pay for a crate, pass. That needn't mean you've gone wrong.
   - You may buy a fish that you don't need, just to deny it to a rival.
   - A banquet is a longer auction, with 14 crates and a list of five, such as
     "3 crab, squid and tuna". You lose as soon as too few of a fish are left.
@@ -38,9 +39,11 @@ const help = """
   rewind N, r  go back to crate N, or with no number, to the start
   ledger       show every sale so far, and everyone's coins after it
   board        show the crates, and the rivals' habits
-  hint         say whether you can still win, and where it went wrong
-  hint more    the same, with a target if there's one ahead: how low to get a
-               rival's purse, and by which crate
+  hint         say whether you can still win, and whose purse to watch (never an
+               empty one), or where it went wrong
+  hint more    the same, and while you can still win, a target: how low to get
+               that purse and by which crate, or that it's already low enough,
+               or that there's no target for now
   next         go on to the next auction, or in a banquet, the next banquet
   auction N    go to auction N
   banquet N    go to banquet N
