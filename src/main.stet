@@ -3,6 +3,7 @@ import io
 import ./commands
 import ./generator { Number }
 import ./session { Series, Session }
+import ./help
 
 // Let the Price Fall: a shopping puzzle at a falling-price fish auction.
 data Options {
@@ -14,7 +15,7 @@ Options is cli.Cli { auction as "AUCTION" }
 
 fn play(series: Series, number: Number) {
   var game = Session(series, number), input = io.stdin()
-  Console.print("{session.welcome}\n\n{game.overview()}")
+  Console.print("{help.welcome}\n\n{game.overview()}")
   while input.read_line() is some(line) {
     command = commands.parse(line) catch mistake {
       Console.print(mistake.message)

@@ -1,5 +1,6 @@
 // These tests run the real main on a simulated machine.
 import server/scenarios { CommandResult, becomes_true, run_command, start_command }
+import ./help
 
 fn with_game(scene: fn()) { scenarios.run(main, autostart: false, scene) }
 
@@ -263,7 +264,7 @@ const banquet_1 = """
 
 test "banquet 1 is the owner's board, by the option or by the command" with scenarios {
   with_game(() => {
-    expect run_command("--banquet").stdout == "{session.welcome}\n\n{banquet_1}"
+    expect run_command("--banquet").stdout == "{help.welcome}\n\n{banquet_1}"
     expect run_command("--banquet 1") == run_command("--banquet")
     expect answers("p\nbanquet 1\nundo\n")
       == "{answers("p\n")}{banquet_1}You're already at the first crate.\n"
