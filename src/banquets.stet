@@ -24,7 +24,7 @@ pub spec fn is_deep(found: Offer) -> Bool {
 // A number always gives the same banquet.
 pub fn offer(number: Number) -> Offer {
   claim terminates
-  claim generator.takes_thought(result) and is_deep(result)
+  claim result.series == :banquet and generator.takes_thought(result) and is_deep(result)
   claim every moment in result.overspends { result.depends_on(moment) }
 
   found = if number == 1 { first_offer() } else { search(number, generator.max_attempts) }
@@ -35,7 +35,10 @@ pub fn offer(number: Number) -> Offer {
 // 2,300. That's what keeps every banquet within a few seconds, and it's easily lost: with poorer
 // rivals, or fewer wants, hardly any draw has enough plays.
 fn search(number: Number, attempts: Size) -> Offer? {
-  claim if result is some(found) { generator.takes_thought(found) and is_deep(found) }
+  claim if result is some(found) {
+    found.series == :banquet and generator.takes_thought(found) and is_deep(found)
+  }
+
   claim if result is some(found) {
     every moment in found.overspends { found.depends_on(moment) }
   }
@@ -90,10 +93,13 @@ fn draw_banquet(edit rng: random.Rng) -> Auction {
 // A banquet has to pass every check that a head chef's auction does, and be deep too.
 fn check(auction: Auction) -> Offer? {
   claim if result is some(found) {
-    found.auction == auction and generator.takes_thought(found) and is_deep(found)
+    found.series == :banquet
+      and found.auction == auction
+      and generator.takes_thought(found)
+      and is_deep(found)
   }
 
-  found = offers.check(auction) catch _flaw { return none }
+  found = offers.check(:banquet, auction) catch _flaw { return none }
   if found.overspends.size < 2 or not generator.is_interesting(found, :head_chef) { return none }
   if plans.count_plays(Market(auction), limit: min_plays) < min_plays { return none }
   found

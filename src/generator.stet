@@ -47,7 +47,7 @@ pub spec fn takes_thought(found: Offer) -> Bool {
 
 pub fn offer(number: Number) -> Offer {
   claim terminates
-  claim takes_thought(result)
+  claim result.series == :auction and takes_thought(result)
 
   // Only the first overspend explains a numbered auction's win.
   claim result.depends_on(result.overspends[0])
@@ -57,7 +57,7 @@ pub fn offer(number: Number) -> Offer {
 
 fn search(number: Number, attempts: Size) -> Offer? {
   claim if result is some(found) {
-    takes_thought(found) and found.depends_on(found.overspends[0])
+    found.series == :auction and takes_thought(found) and found.depends_on(found.overspends[0])
   }
 
   var rng = random.new(number)
@@ -74,7 +74,7 @@ fn attempt(edit rng: random.Rng, number: Number) -> Offer? {
   if not auction.crates.all(fish => is_wanted(auction, fish)) { return none }
   auction.purse = try least_purse(auction)
   auction.purse += rng.below(3)  // Spare coins, so that the purse doesn't give away the exact bill.
-  found = offers.check(auction) catch _flaw { return none }
+  found = offers.check(:auction, auction) catch _flaw { return none }
   if is_interesting(found, level_of(number)) { found } else { none }
 }
 

@@ -2,8 +2,9 @@ import cli
 import io
 import ./commands
 import ./generator { Number }
-import ./session { Series, Session }
 import ./help
+import ./offers { Series }
+import ./session { Session }
 
 // Let the Price Fall: a shopping puzzle at a falling-price fish auction.
 data Options {

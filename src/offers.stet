@@ -4,7 +4,10 @@ import ./market { Market, Move }
 import ./overspends { Overspend }
 import ./plans
 
+pub type Series = auction | banquet
+
 pub type Offer {
+  pub readonly series: Series,
   pub readonly auction: Auction,
   pub readonly solution: List<Move>,
   pub readonly ending: Market,  // where the solution leads
@@ -28,6 +31,22 @@ pub type Offer {
   // No plan would win if the rivals couldn't overspend.
   claim not plans.is_winnable(Market(with_deep_purses(@auction)))
 
+// A win at a banquet is explained by every rival who overspent, and at an auction by the first.
+pub fn Offer.explained_overspends(self) -> [Overspend] {
+  claim result == if @series == :banquet { @overspends } else { [@overspends[0]] }
+
+  match @series {
+    :auction => @overspends[..1]
+    :banquet => @overspends
+  }
+}
+
+pub fn Offer.explaining_seats(self) -> List<Size> {
+  claim result == @explained_overspends().map(moment => moment.seat)
+
+  @explained_overspends().map(moment => moment.seat)
+}
+
 // Whether the solution would fail if the rival who overspent had started with 999 coins.
 pub fn Offer.depends_on(self, moment: Overspend) -> Bool {
   require moment.seat < @auction.rivals.size
@@ -37,8 +56,8 @@ pub fn Offer.depends_on(self, moment: Overspend) -> Bool {
 
 pub type Flaw = too_large | unaffordable | grabbing_wins | several_plans | no_overspend
 
-pub fn check(take auction: Auction) -> Offer {
-  claim if succeeds { result.auction == old auction }
+pub fn check(series: Series, take auction: Auction) -> Offer {
+  claim if succeeds { result.series == series and result.auction == old auction }
 
   if not is_within_deep_purse(auction) { fail Flaw.too_large }
   start = Market(auction)
@@ -49,7 +68,7 @@ pub fn check(take auction: Auction) -> Offer {
   if moments.is_empty() { fail Flaw.no_overspend }
   if not plans.is_only_plan(start, solution) { fail Flaw.several_plans }
   if plans.find_plan(Market(with_deep_purses(auction))) is not none { fail Flaw.no_overspend }
-  Offer { auction, solution, ending, overspends: moments }
+  Offer { series, auction, solution, ending, overspends: moments }
 }
 
 // Otherwise a deep purse could run short, or be less than a rival really has.

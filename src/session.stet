@@ -2,29 +2,27 @@
 import ./banquets
 import ./commands { Command }
 import ./generator { Number }
+import ./help
 import ./hints
 import ./market { Market, Move }
-import ./offers { Offer }
+import ./offers { Offer, Series }
 import ./overspends { Overspend }
 import ./plans
 import ./screen
-import ./help
 
-pub type Series = auction | banquet
-
-pub type Session { series: Series, number: Number, offer: Offer, market: Market }
+pub type Session { number: Number, offer: Offer, market: Market }
   // The player is in the auction that was checked, and every sale in it has followed the rules.
   claim @market.auction == @offer.auction
   claim @market.is_fairly_played()
-  claim if @series == :banquet { banquets.is_deep(@offer) }
+  claim if @offer.series == :banquet { banquets.is_deep(@offer) }
 
   // The winning moves would fail if any one rival who explains the win had started with 999 coins.
-  claim every moment in @explained_overspends() {
+  claim every moment in @offer.explained_overspends() {
     hints.purse_matters(Market(@offer.auction), @offer.solution, moment.seat)
   }
 
 pub fn Session.new(series: Series, number: Number) -> Session {
-  claim result.series == series and result.number == number
+  claim result.offer.series == series and result.number == number
   claim if series == :auction { result.offer == generator.offer(number) }
   claim if series == :banquet { result.offer == banquets.offer(number) }
   claim result.market.ledger.is_empty()
@@ -34,11 +32,11 @@ pub fn Session.new(series: Series, number: Number) -> Session {
     :banquet => banquets.offer(number)
   }
 
-  Session { series, number, market: Market(offer.auction), offer }
+  Session { number, market: Market(offer.auction), offer }
 }
 
 pub fn Session.overview(self) -> Text {
-  title = match @series {
+  title = match @offer.series {
     :auction => "=== Auction {@number}: {generator.level_of(@number).title} ==="
     :banquet => "=== Banquet {@number} ==="
   }
@@ -47,10 +45,7 @@ pub fn Session.overview(self) -> Text {
 }
 
 spec fn Session.has_moved(self, before: Session, market: Market) -> Bool {
-  @series == before.series
-    and @number == before.number
-    and @offer == before.offer
-    and @market == market
+  @number == before.number and @offer == before.offer and @market == market
 }
 
 // Returns the answer to a command, or none if the player is leaving.
@@ -87,7 +82,7 @@ pub fn Session.respond(edit self, command: Command) -> Text? {
     :moves(moves) => @has_moved(old self, plans.after_line(old @market, moves))
     :undo if sold > 0 => @has_moved(old self, (old @market).as_of(sold - 1))
     :rewind(crate) if 1 <= crate <= sold => @has_moved(old self, (old @market).as_of(crate - 1))
-    :next if old @number < Int.max_value() => self == Session(old @series, old @number + 1)
+    :next if old @number < Int.max_value() => self == Session(old @offer.series, old @number + 1)
     :auction(number) => self == Session(:auction, number)
     :banquet(number) => self == Session(:banquet, number)
     else => self == old self
@@ -102,7 +97,10 @@ pub fn Session.respond(edit self, command: Command) -> Text? {
     :rewind(crate) => @rewind(crate)
     :hint => @hint()
     :hint_more => @hint_with_target()
-    :next => @open(@series, @number.checked_add(1) else return "This is the very last {@series}.")
+    :next => @open(
+      @offer.series,
+      @number.checked_add(1) else return "This is the very last {@offer.series}.",
+    )
     :auction(number) => @open(:auction, number)
     :banquet(number) => @open(:banquet, number)
     :help => help.rules_and_commands
@@ -151,24 +149,6 @@ fn Session.rewind(edit self, crate: Int) -> Text {
   "Back to crate {crate}.\n\n{@prompt()}"
 }
 
-// A win at a banquet is explained by every rival who overspent, and at an auction by the first.
-fn Session.explained_overspends(self) -> [Overspend] {
-  claim result == if @series == :banquet { @offer.overspends } else { [@offer.overspends[0]] }
-
-  match @series {
-    :auction => @offer.overspends[..1]
-    :banquet => @offer.overspends
-  }
-}
-
-// The seats of the rivals who explain a win, in the order in which a hint prefers them.
-fn Session.overspenders(self) -> List<Size> {
-  claim result.size == if @series == :banquet { @offer.overspends.size } else { 1 }
-  claim every at, seat in result { seat == @offer.overspends[at].seat }
-
-  @explained_overspends().map(moment => moment.seat)
-}
-
 // Whether a hint tells the truth, in the very words that the player reads.
 spec fn Session.is_true_hint(self, text: Str) -> Bool {
   if @market.status() == :won { return text == @prompt() }
@@ -181,7 +161,7 @@ spec fn Session.is_true_hint(self, text: Str) -> Bool {
   }
 
   plan = plans.find_plan(@market) else return false
-  seat = hints.rival_to_watch(@market, plan, @overspenders())
+  seat = hints.rival_to_watch(@market, plan, @offer.explaining_seats())
     else return text == "You can still win from here."
   hints.is_worth_watching(@market, plan, seat)
     and text == "You can still win from here. Watch {@market.auction.rivals[seat].name}'s purse."
@@ -202,7 +182,7 @@ fn Session.hint(self) -> Text {
   }
 
   plan = plans.find_plan(@market) else panic("this turn is winnable")
-  seat = hints.rival_to_watch(@market, plan, favorites: @overspenders())
+  seat = hints.rival_to_watch(@market, plan, favorites: @offer.explaining_seats())
     else return "You can still win from here."
   "You can still win from here. Watch {@market.auction.rivals[seat].name}'s purse."
 }
@@ -210,14 +190,14 @@ fn Session.hint(self) -> Text {
 // The seat of the rival whom a hint names, if it names one.
 spec fn Session.watched_seat(self) -> Size? {
   if @market.status() == :won { return none }
-  hints.rival_to_watch(@market, try plans.find_plan(@market), @overspenders())
+  hints.rival_to_watch(@market, try plans.find_plan(@market), @offer.explaining_seats())
 }
 
 // The overspend that explains the win for the rival whom a hint names, unless its bargain has gone.
 // After that their purse matters to some later crate, and the old figures would mislead.
 fn Session.target(self) -> Overspend? {
-  claim if result is some(named) { @explained_overspends().has(named) }
-  claim every moment in @explained_overspends() {
+  claim if result is some(named) { @offer.explained_overspends().has(named) }
+  claim every moment in @offer.explained_overspends() {
     (result == moment) == (@watched_seat() == moment.seat and moment.bargain >= @market.turn())
   }
 
@@ -232,8 +212,8 @@ fn Session.target(self) -> Overspend? {
   }
 
   plan = try plans.find_plan(@market)
-  seat = try hints.rival_to_watch(@market, plan, favorites: @overspenders())
-  moment = try @explained_overspends().first_where(moment => moment.seat == seat)
+  seat = try hints.rival_to_watch(@market, plan, favorites: @offer.explaining_seats())
+  moment = try @offer.explained_overspends().first_where(moment => moment.seat == seat)
   if moment.bargain < @market.turn() { return none }
 
   proof plans.winnable_is_on_the_way(@market, plan, @offer.solution)
@@ -279,11 +259,11 @@ fn Session.prompt(self) -> Text {
   // An offer has only one plan that wins, so its overspends are the ones that the player brought
   // about.
   proof plans.every_win_is_the_solution(@market, @offer.solution)
-  explanations = @explained_overspends().map(moment => screen.overspend(@market, moment))
+  explanations = @offer.explained_overspends().map(moment => screen.overspend(@market, moment))
   """
     {explanations.join("\n\n")}
     Your list is complete, with {screen.coins(@market.cook_coins())} to spare. Dinner is served!
-    Type next for another {@series}.
+    Type next for another {@offer.series}.
     """
 }
 
