@@ -1,21 +1,104 @@
-// Chooses the rival whom a hint names, while the cook can still win.
-import ./market { Market, Move }
+// Works out the advice for a player who hasn't won yet, and puts it into words. The claims here
+// hold it to hint_rules.stet.
+import ./hint_rules { can_advise, is_on_the_way, is_worth_watching, ranks_first }
+import ./market { Market, Move, purses_never_grow }
+import ./offers { Offer }
+import ./overspends { Overspend }
 import ./plans
+import ./screen
 
-// Whether the plan would fail if this one rival had 999 coins, from the crate on the block onward.
-pub spec fn purse_matters(market: Market, plan: [Move], seat: Size) -> Bool {
-  seat < market.auction.rivals.size and not plans.is_winning(market.with_deep_purse(seat), plan)
+type Advice =
+  | slipped_away(turn: Size)  // the last turn from which the cook could win
+  | winnable(seat: Size?)     // the rival to watch, if there is one
+
+pub fn hint(offer: Offer, market: Market) -> Text {
+  proved require can_advise(offer, market)
+
+  claim hint_rules.is_true_hint(offer, market, result)
+
+  advice_line(market, advise(offer, market))
 }
 
-// An empty purse can matter too, but nothing that the player does can change it.
-pub spec fn is_worth_watching(market: Market, plan: [Move], seat: Size) -> Bool {
-  purse_matters(market, plan, seat) and market.rival_coins(seat) >= 1
+pub fn hint_more(offer: Offer, market: Market) -> Text {
+  proved require can_advise(offer, market)
+
+  claim hint_rules.is_true_hint_more(offer, market, result)
+
+  advice = advise(offer, market)
+  line = advice_line(market, advice)
+  :winnable(watched) = advice else return line
+  moment = find_target(offer, market, watched) else return "{line}\nThere's no target for now."
+  "{line}\n{target_line(offer, market, moment)}"
 }
 
-// Whether a rival has more coins than the other, or as many and isn't listed later.
-spec fn ranks_first(market: Market, seat: Size, other: Size) -> Bool {
-  market.rival_coins(seat) > market.rival_coins(other)
-    or (market.rival_coins(seat) == market.rival_coins(other) and seat <= other)
+fn advice_line(market: Market, advice: Advice) -> Text {
+  match advice {
+    :slipped_away(turn) => {
+      crate = turn + 1
+      "No plan wins from here. It slipped away at crate {crate}, so type: rewind {crate}"
+    }
+    :winnable(none) => "You can still win from here."
+    :winnable(some(seat)) =>
+      "You can still win from here. Watch {market.auction.rivals[seat].name}'s purse."
+  }
+}
+
+// Says how low the rival's purse is when the bargain comes up, and whether it's there yet.
+fn target_line(offer: Offer, market: Market, moment: Overspend) -> Text {
+  name = market.auction.rivals[moment.seat].name
+  left = offer.ending.as_of(moment.bargain).rival_coins(moment.seat)
+  crate = moment.bargain + 1
+  if market.rival_coins(moment.seat) > left {
+    "Get {name} down to {screen.coins(left)} by crate {crate}."
+  } else {
+    "{name} is already down to {screen.coins(left)}, low enough for crate {crate}."
+  }
+}
+
+fn advise(offer: Offer, market: Market) -> Advice {
+  proved require can_advise(offer, market)
+
+  claim match result {
+    :slipped_away(turn) => plans.slipped_away_at(market, turn) and not plans.is_winnable(market)
+    :winnable(seat) => plans.is_winnable(market) and seat == hint_rules.watched_seat(offer, market)
+  }
+
+  claim if result is :winnable(_) { is_on_the_way(offer, market) }
+
+  if plans.find_plan(market) is some(plan) {
+    proof plans.winnable_is_on_the_way(market, plan, offer.solution)
+    return :winnable(rival_to_watch(market, plan, favorites: offer.explaining_seats()))
+  }
+
+  // The search goes on from the turn before this one, back as far as the offer itself.
+  prove market.as_of(market.turn()) == market
+  prove market.as_of(0) == Market(offer.auction)
+  earlier = market.as_of(market.turn() - 1)
+  prove every turn in 0..market.turn() { earlier.as_of(turn) == market.as_of(turn) }
+  :slipped_away(plans.last_winnable_turn(earlier) else panic("every offer can be won"))
+}
+
+// The overspend that explains the win for the watched rival, unless its bargain has gone. After
+// that their purse matters to some later crate, and the old figures would mislead.
+fn find_target(offer: Offer, market: Market, watched: Size?) -> Overspend? {
+  proved require plans.is_winnable(market) and is_on_the_way(offer, market)
+
+  claim if result is some(named) { offer.explained_overspends().has(named) }
+  claim every moment in offer.explained_overspends() {
+    (result == moment) == (watched == moment.seat and moment.bargain >= market.turn())
+  }
+
+  // The player is never given a deadline that has passed, and a purse is never below its target.
+  claim if result is some(named) { named.bargain >= market.turn() }
+  claim if result is some(named) {
+    market.rival_coins(named.seat) >= offer.ending.as_of(named.bargain).rival_coins(named.seat)
+  }
+
+  moment = try offer.explained_overspends().first_where(moment => watched == moment.seat)
+  if moment.bargain < market.turn() { return none }
+
+  proof purses_never_grow(offer.ending, moment.seat, market.turn(), moment.bargain)
+  moment
 }
 
 // Returns the seat of the rival to watch, or none if nobody is worth watching.

@@ -42,7 +42,8 @@ pub fn Offer.explained_overspends(self) -> [Overspend] {
 }
 
 pub fn Offer.explaining_seats(self) -> List<Size> {
-  claim result == @explained_overspends().map(moment => moment.seat)
+  claim result.size == @explained_overspends().size
+  claim every at, seat in result { seat == @overspends[at].seat }
 
   @explained_overspends().map(moment => moment.seat)
 }

@@ -230,16 +230,3 @@ pub fn overspend(market: Market, moment: Overspend) -> Text {
   paid = "the {market.ledger[moment.bargain].price} that you paid for crate {moment.bargain + 1}"
   "{text}That left {name} {coins(account.coins_left)}, too few to top {paid}."
 }
-
-// Tells a player how low a rival's purse is when the bargain comes up, on the way from the market
-// to this ending, and whether it's there yet.
-pub fn target(market: Market, ending: Market, moment: Overspend) -> Text {
-  name = ending.auction.rivals[moment.seat].name
-  left = ending.as_of(moment.bargain).rival_coins(moment.seat)
-  crate = moment.bargain + 1
-  if market.rival_coins(moment.seat) > left {
-    "Get {name} down to {coins(left)} by crate {crate}."
-  } else {
-    "{name} is already down to {coins(left)}, low enough for crate {crate}."
-  }
-}

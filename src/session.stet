@@ -3,6 +3,7 @@ import ./banquets
 import ./commands { Command }
 import ./generator { Number }
 import ./help
+import ./hint_rules
 import ./hints
 import ./market { Market, Move }
 import ./offers { Offer, Series }
@@ -18,7 +19,7 @@ pub type Session { number: Number, offer: Offer, market: Market }
 
   // The winning moves would fail if any one rival who explains the win had started with 999 coins.
   claim every moment in @offer.explained_overspends() {
-    hints.purse_matters(Market(@offer.auction), @offer.solution, moment.seat)
+    hint_rules.purse_matters(Market(@offer.auction), @offer.solution, moment.seat)
   }
 
 pub fn Session.new(series: Series, number: Number) -> Session {
@@ -71,9 +72,17 @@ pub fn Session.respond(edit self, command: Command) -> Text? {
       and plans.follow never called
   }
 
+  // A hint changes nothing and tells the truth. A winner is just told of the win again.
   claim if command is :hint | :hint_more { self == old self }
-  claim if command == :hint { result is some(text) and @is_true_hint(text) }
-  claim if command == :hint_more { result is some(text) and @is_hint_with_target(text) }
+  claim if command is :hint | :hint_more and @market.status() == :won { result == @prompt() }
+  claim if command == :hint and @market.status() != :won {
+    result is some(text) and hint_rules.is_true_hint(@offer, @market, text)
+  }
+
+  claim if command == :hint_more and @market.status() != :won {
+    result is some(text) and hint_rules.is_true_hint_more(@offer, @market, text)
+  }
+
   claim (result is none) == (command == :quit)
 
   // Each command does this to the session, and nothing else.
@@ -95,8 +104,9 @@ pub fn Session.respond(edit self, command: Command) -> Text? {
     :ledger => screen.ledger(@market)
     :undo => @rewind(@market.turn())
     :rewind(crate) => @rewind(crate)
-    :hint => @hint()
-    :hint_more => @hint_with_target()
+    :hint | :hint_more if @market.status() == :won => @prompt()
+    :hint => hints.hint(@offer, @market)
+    :hint_more => hints.hint_more(@offer, @market)
     :next => @open(
       @offer.series,
       @number.checked_add(1) else return "This is the very last {@offer.series}.",
@@ -149,106 +159,6 @@ fn Session.rewind(edit self, crate: Int) -> Text {
   "Back to crate {crate}.\n\n{@prompt()}"
 }
 
-// Whether a hint tells the truth, in the very words that the player reads.
-spec fn Session.is_true_hint(self, text: Str) -> Bool {
-  if @market.status() == :won { return text == @prompt() }
-  if not plans.is_winnable(@market) {
-    return any crate in 1..=@market.turn() {
-      plans.slipped_away_at(@market, crate - 1)
-        and text
-          == "No plan wins from here. It slipped away at crate {crate}, so type: rewind {crate}"
-    }
-  }
-
-  plan = plans.find_plan(@market) else return false
-  seat = hints.rival_to_watch(@market, plan, @offer.explaining_seats())
-    else return text == "You can still win from here."
-  hints.is_worth_watching(@market, plan, seat)
-    and text == "You can still win from here. Watch {@market.auction.rivals[seat].name}'s purse."
-}
-
-fn Session.hint(self) -> Text {
-  claim @is_true_hint(result)
-
-  if @market.status() == :won { return @prompt() }
-
-  // The search for a winnable turn begins at the present, and goes back as far as the offer itself.
-  prove @market.as_of(@market.turn()) == @market
-  prove @market.as_of(0) == Market(@offer.auction)
-  turn = plans.last_winnable_turn(@market) else panic("every offer can be won")
-  if turn < @market.turn() {
-    crate = turn + 1
-    return "No plan wins from here. It slipped away at crate {crate}, so type: rewind {crate}"
-  }
-
-  plan = plans.find_plan(@market) else panic("this turn is winnable")
-  seat = hints.rival_to_watch(@market, plan, favorites: @offer.explaining_seats())
-    else return "You can still win from here."
-  "You can still win from here. Watch {@market.auction.rivals[seat].name}'s purse."
-}
-
-// The seat of the rival whom a hint names, if it names one.
-spec fn Session.watched_seat(self) -> Size? {
-  if @market.status() == :won { return none }
-  hints.rival_to_watch(@market, try plans.find_plan(@market), @offer.explaining_seats())
-}
-
-// The overspend that explains the win for the rival whom a hint names, unless its bargain has gone.
-// After that their purse matters to some later crate, and the old figures would mislead.
-fn Session.target(self) -> Overspend? {
-  claim if result is some(named) { @offer.explained_overspends().has(named) }
-  claim every moment in @offer.explained_overspends() {
-    (result == moment) == (@watched_seat() == moment.seat and moment.bargain >= @market.turn())
-  }
-
-  // The player is never given a deadline that has passed, or a target when they can't win.
-  claim if result is some(named) {
-    named.bargain >= @market.turn() and plans.is_winnable(@market)
-  }
-
-  // A purse is never below its target, since the player is on the way to the offer's ending.
-  claim if result is some(named) {
-    @market.rival_coins(named.seat) >= @offer.ending.as_of(named.bargain).rival_coins(named.seat)
-  }
-
-  plan = try plans.find_plan(@market)
-  seat = try hints.rival_to_watch(@market, plan, favorites: @offer.explaining_seats())
-  moment = try @offer.explained_overspends().first_where(moment => moment.seat == seat)
-  if moment.bargain < @market.turn() { return none }
-
-  proof plans.winnable_is_on_the_way(@market, plan, @offer.solution)
-  proof market.purses_never_grow(@offer.ending, moment.seat, @market.turn(), moment.bargain)
-  moment
-}
-
-// Whether the text is the plain hint, and then just one line while there's a win to play for.
-spec fn Session.is_hint_with_target(self, text: Str) -> Bool {
-  if @market.status() == :won or not plans.is_winnable(@market) { return text == @hint() }
-
-  moment = @target() else return text == "{@hint()}\nThere's no target for now."
-  name = @market.auction.rivals[moment.seat].name
-  coins = @offer.ending.as_of(moment.bargain).rival_coins(moment.seat)
-  coins_now = @market.rival_coins(moment.seat)
-  crate = moment.bargain + 1
-
-  // The player is told to get a purse down only if it's too high, and that it's down only if it is.
-  if coins_now > coins {
-    return text == "{@hint()}\nGet {name} down to {screen.coins(coins)} by crate {crate}."
-  }
-
-  coins_now == coins
-    and text
-      == "{@hint()}\n{name} is already down to {screen.coins(coins)}, low enough for crate {crate}."
-}
-
-fn Session.hint_with_target(self) -> Text {
-  claim @is_hint_with_target(result)
-
-  if @market.status() == :won or plans.find_plan(@market) is none { return @hint() }
-  moment = @target() else return "{@hint()}\nThere's no target for now."
-  "{@hint()}\n{screen.target(@market, @offer.ending, moment)}"
-}
-
 fn Session.prompt(self) -> Text {
   if @market.scarce_fish() is some(fish) {
     return "{screen.shortage(@market, fish)}\nType rewind to try another plan, or ask for a hint."
@@ -275,18 +185,4 @@ pub fn rewinding_rescues(take game: Session, crate: Int) -> ProofOnly<Bool> {
 
   _ = game.respond(:rewind(crate))
   proof_only(plans.is_winnable(game.market))
-}
-
-// However the player goes on to win, the rival has just the target's coins when its crate comes up,
-// and the player buys that crate. The lines that explain the win give the same coins.
-pub proof fn every_win_meets_the_target(game: Session, moment: Overspend, win: Market) {
-  require game.target() == moment
-  require win.auction == game.market.auction, win.is_fairly_played(), win.status() == :won
-
-  spec coins = game.offer.ending.as_of(moment.bargain).rival_coins(moment.seat)
-  claim moment.bargain < win.turn() and win.ledger[moment.bargain].buyer == :cook
-  claim win.as_of(moment.bargain).rival_coins(moment.seat) == coins
-  claim overspends.account_for(win, moment).coins_left == coins
-
-  plans.every_win_is_the_solution(win, game.offer.solution)
 }
