@@ -262,50 +262,13 @@ test "an auction's number starts at 1" with scenarios {
   })
 }
 
-const banquet_1 = """
-  === Banquet 1 ===
-  You start with 35 coins. Your list (*): 3 crab, squid and tuna.
-
-  The crates in order, and the price at which each rival usually takes one:
-    Crate  Fish     Nell  Otto  Marta  Kofi
-        1  cod         -    14      -     -
-        2  tuna *      -    10     13     9
-        3  squid *    15     9      -    11
-        4  crab *      6     -      6     5
-        5  squid *    15     9      -    11
-        6  sole        4     -     14     -
-        7  tuna *      -    10     13     9
-        8  crab *      6     -      6     5
-        9  cod         -    14      -     -
-       10  crab *      6     -      6     5
-       11  crab *      6     -      6     5
-       12  tuna *      -    10     13     9
-       13  crab *      6     -      6     5
-       14  squid *    15     9      -    11
-
-  What the rivals start with, and their tempers:
-    Nell   28 coins  jealous: +2 for each crate that you have bought
-    Otto   35 coins  stubborn: +4 for each crate denied, until they buy one
-    Marta  24 coins  rash: once denied, bids 17 on ANY fish until they buy one
-    Kofi   33 coins  anxious: +5 on the last crate of a fish
-  Ties go to you, and then to the rivals in this order.
-  A rival is denied when they bid on a crate, and you or another rival get it.
-
-  Crate 1 of 14: cod
-    Nell   28 coins  doesn't want it
-    Otto   35 coins  bids 14
-    Marta  24 coins  doesn't want it
-    Kofi   33 coins  doesn't want it
-    25 24 23 22 21 20 19 18 17 16 15 14!
-  Otto reaches for it. You have 35 coins, and need 3 crab, squid and tuna.
-  Buy at 14, or pass?
-  """
-
 test "banquet 1 is the owner's board, by the option or by the command" with scenarios {
   with_game(() => {
-    expect sitting(each("--banquet", "--banquet 1"), []).opening == "{help.welcome}\n\n{banquet_1}"
-    expect sitting("", ["p", "banquet 1", "undo"]).answers()[1..]
-      == [banquet_1, "You're already at the first crate."]
+    answers = sitting("", ["p", "banquet 1", "undo"]).answers()
+    expect answers[1].lines()[..2]
+      == ["=== Banquet 1 ===", "You start with 35 coins. Your list (*): 3 crab, squid and tuna."]
+    expect answers[2] == "You're already at the first crate."
+    expect sitting(each("--banquet", "--banquet 1"), []).opening == "{help.welcome}\n\n{answers[1]}"
     expect sitting("", ["help"]).last_answer().contains("banquet N")
   })
 }
@@ -328,7 +291,7 @@ test "next stays among the banquets, until the player goes back to the auctions"
     second = sitting("", ["banquet 2"]).last_answer()
     expect second.starts_with("=== Banquet 2 ===\n")
     expect sitting("--banquet 2", []).opening.ends_with(second)
-    expect sitting("", ["banquet 1", "next"]).answers() == [banquet_1, second]
+    expect sitting("", ["banquet 1", "next"]).last_answer() == second
     expect sitting("", ["banquet 1", "auction 1", "p b p p b", "next"]).answers()[2..]
       == sitting("", ["p b p p b", "next"]).answers()
     expect sitting("--banquet 9223372036854775807", ["next"]).last_answer()
@@ -338,22 +301,7 @@ test "next stays among the banquets, until the player goes back to the auctions"
 
 test "a win at a banquet is explained for every rival who overspent" with scenarios {
   with_game(() => {
-    expect sitting("--banquet", ["p p p b p p b p p b b p p b"]).answers().join("\n") == """
-      Otto takes crate 1 (cod) at 14, and has 21 coins left.
-      Marta takes crate 2 (tuna) at 13, and has 11 coins left.
-      Nell takes crate 3 (squid) at 15, and has 13 coins left.
-      You take crate 4 (crab) at 6, and have 29 coins left.
-      Otto takes crate 5 (squid) at 17, and has 4 coins left.
-      Marta takes crate 6 (sole) at 11, and has 0 coins left.
-      You take crate 7 (tuna) at 9, and have 20 coins left.
-      Nell takes crate 8 (crab) at 10, and has 3 coins left.
-      Otto takes crate 9 (cod) at 4, and has 0 coins left.
-      You take crate 10 (crab) at 5, and have 15 coins left.
-      You take crate 11 (crab) at 5, and have 10 coins left.
-      Kofi takes crate 12 (tuna) at 14, and has 19 coins left.
-      Kofi takes crate 13 (crab) at 10, and has 9 coins left.
-      You take crate 14 (squid) at 9, and have 1 coin left.
-
+    expect sitting("--banquet", ["p p p b p p b p p b b p p b"]).prompt() == """
       You let Marta have crate 2 at 13.
       Marta also spent 11 coins on crate 6.
       That left Marta 0 coins, too few to top the 9 that you paid for crate 7.
@@ -373,221 +321,45 @@ test "a win at a banquet is explained for every rival who overspent" with scenar
 
 test "passing a crate with none to spare loses a banquet, and a rewind rescues it" with scenarios {
   with_game(() => {
-    expect sitting("--banquet", ["p p p p p p p p p", "p", "hint", "rewind 4", "b", "ledger"])
-        .answers()
-        .join("\n")
-      == """
-        Otto takes crate 1 (cod) at 14, and has 21 coins left.
-        Marta takes crate 2 (tuna) at 13, and has 11 coins left.
-        Nell takes crate 3 (squid) at 15, and has 13 coins left.
-        Nell takes crate 4 (crab) at 6, and has 7 coins left.
-        Otto takes crate 5 (squid) at 17, and has 4 coins left.
-        Marta takes crate 6 (sole) at 11, and has 0 coins left.
-        Kofi takes crate 7 (tuna) at 9, and has 24 coins left.
-        Nell takes crate 8 (crab) at 6, and has 1 coin left.
-        Otto takes crate 9 (cod) at 4, and has 0 coins left.
-
-        Crate 10 of 14: crab, on your list, and none to spare
-          Nell     1 coin  bids 1, all they have, but would pay 6
-          Otto    0 coins  doesn't want it
-          Marta   0 coins  wants it, but is broke
-          Kofi   24 coins  bids 5
-          25 24 23 22 21 20 19 18 17 16 15 14 13 12 11 10 9 8 7 6 5!
-        Kofi reaches for it. You have 35 coins, and need 3 crab, squid and tuna.
-        Buy at 5, or pass?
-        Kofi takes crate 10 (crab) at 5, and has 19 coins left.
-
-        Only 2 crates of crab are left, and you need 3.
-        Type rewind to try another plan, or ask for a hint.
-        No plan wins from here. It slipped away at crate 4, so type: rewind 4
-        Back to crate 4.
-
-        Crate 4 of 14: crab, on your list
-          Nell   13 coins  bids 6
-          Otto   21 coins  doesn't want it
-          Marta  11 coins  bids 6
-          Kofi   33 coins  bids 5
-          25 24 23 22 21 20 19 18 17 16 15 14 13 12 11 10 9 8 7 6!
-        Nell reaches for it. You have 35 coins, and need 3 crab, squid and tuna.
-        Buy at 6, or pass?
-        You take crate 4 (crab) at 6, and have 29 coins left.
-
-        Crate 5 of 14: squid, on your list
-          Nell   13 coins  bids 13, all they have, but would pay 17 (jealous)
-          Otto   21 coins  bids 17 (stubborn)
-          Marta  11 coins  bids 11, all they have, but would pay 17 (rash)
-          Kofi   33 coins  bids 11
-          25 24 23 22 21 20 19 18 17!
-        Otto reaches for it. You have 29 coins, and need 2 crab, squid and tuna.
-        Buy at 17, or pass?
-        The ledger, with everyone's coins after each sale:
-          Crate  Fish   Buyer  Price  You  Nell  Otto  Marta  Kofi
-                                       35    28    35     24    33
-              1  cod    Otto      14   35    28    21     24    33
-              2  tuna   Marta     13   35    28    21     11    33
-              3  squid  Nell      15   35    13    21     11    33
-              4  crab   You        6   29    13    21     11    33
-        """
+    answers = sitting("--banquet", ["p p p p p p p p p", "p", "hint", "rewind 4", "b"]).answers()
+    expect answers[0].contains("\nCrate 10 of 14: crab, on your list, and none to spare\n")
+    expect answers[1].contains("\nOnly 2 crates of crab are left, and you need 3.\n")
+    expect answers[2] == slipped_away(4)
+    expect answers[4].starts_with("You take crate 4 (crab) at 6")
   })
 }
 
 test "one crate left is too few for two, and the last crate needed is just the last one"
     with scenarios {
   with_game(() => {
-    expect sitting("--banquet", ["p p p b p p b p p p", "p", "hint", "undo", "b", "p"])
-        .answers()
-        .join("\n")
-      == """
-        Otto takes crate 1 (cod) at 14, and has 21 coins left.
-        Marta takes crate 2 (tuna) at 13, and has 11 coins left.
-        Nell takes crate 3 (squid) at 15, and has 13 coins left.
-        You take crate 4 (crab) at 6, and have 29 coins left.
-        Otto takes crate 5 (squid) at 17, and has 4 coins left.
-        Marta takes crate 6 (sole) at 11, and has 0 coins left.
-        You take crate 7 (tuna) at 9, and have 20 coins left.
-        Nell takes crate 8 (crab) at 10, and has 3 coins left.
-        Otto takes crate 9 (cod) at 4, and has 0 coins left.
-        Kofi takes crate 10 (crab) at 5, and has 28 coins left.
-
-        Crate 11 of 14: crab, on your list, and none to spare
-          Nell    3 coins  bids 3, all they have, but would pay 10 (jealous)
-          Otto    0 coins  doesn't want it
-          Marta   0 coins  wants it, but is broke
-          Kofi   28 coins  bids 5
-          25 24 23 22 21 20 19 18 17 16 15 14 13 12 11 10 9 8 7 6 5!
-        Kofi reaches for it. You have 20 coins, and need 2 crab and squid.
-        Buy at 5, or pass?
-        Kofi takes crate 11 (crab) at 5, and has 23 coins left.
-
-        Only 1 crate of crab is left, and you need 2.
-        Type rewind to try another plan, or ask for a hint.
-        No plan wins from here. It slipped away at crate 10, so type: rewind 10
-        Back to crate 11.
-
-        Crate 11 of 14: crab, on your list, and none to spare
-          Nell    3 coins  bids 3, all they have, but would pay 10 (jealous)
-          Otto    0 coins  doesn't want it
-          Marta   0 coins  wants it, but is broke
-          Kofi   28 coins  bids 5
-          25 24 23 22 21 20 19 18 17 16 15 14 13 12 11 10 9 8 7 6 5!
-        Kofi reaches for it. You have 20 coins, and need 2 crab and squid.
-        Buy at 5, or pass?
-        You take crate 11 (crab) at 5, and have 15 coins left.
-
-        Crate 12 of 14: tuna
-          Nell    3 coins  doesn't want it
-          Otto    0 coins  wants it, but is broke
-          Marta   0 coins  wants it, but is broke
-          Kofi   28 coins  bids 14 (anxious)
-          25 24 23 22 21 20 19 18 17 16 15 14!
-        Kofi reaches for it. You have 15 coins, and need crab and squid.
-        Buy at 14, or pass?
-        Kofi takes crate 12 (tuna) at 14, and has 14 coins left.
-
-        Crate 13 of 14: crab, on your list, and the last one
-          Nell    3 coins  bids 3, all they have, but would pay 12 (jealous)
-          Otto    0 coins  doesn't want it
-          Marta   0 coins  wants it, but is broke
-          Kofi   14 coins  bids 10 (anxious)
-          25 24 23 22 21 20 19 18 17 16 15 14 13 12 11 10!
-        Kofi reaches for it. You have 15 coins, and need crab and squid.
-        Buy at 10, or pass?
-        """
+    answers = sitting("--banquet", ["p p p b p p b p p p", "p", "undo", "b p"]).answers()
+    expect answers[1].contains("\nOnly 1 crate of crab is left, and you need 2.\n")
+    expect answers[3].contains("\nCrate 13 of 14: crab, on your list, and the last one\n")
   })
 }
 
 test "a banquet's hint moves on to the next rival who overspent" with scenarios {
   with_game(() => {
-    expect sitting("--banquet", ["hint", "p p p b p p b p p b b p p", "hint", "p", "hint"])
-        .answers()
-        .join("\n")
-      == """
-        You can still win from here. Watch Marta's purse.
-        Otto takes crate 1 (cod) at 14, and has 21 coins left.
-        Marta takes crate 2 (tuna) at 13, and has 11 coins left.
-        Nell takes crate 3 (squid) at 15, and has 13 coins left.
-        You take crate 4 (crab) at 6, and have 29 coins left.
-        Otto takes crate 5 (squid) at 17, and has 4 coins left.
-        Marta takes crate 6 (sole) at 11, and has 0 coins left.
-        You take crate 7 (tuna) at 9, and have 20 coins left.
-        Nell takes crate 8 (crab) at 10, and has 3 coins left.
-        Otto takes crate 9 (cod) at 4, and has 0 coins left.
-        You take crate 10 (crab) at 5, and have 15 coins left.
-        You take crate 11 (crab) at 5, and have 10 coins left.
-        Kofi takes crate 12 (tuna) at 14, and has 19 coins left.
-        Kofi takes crate 13 (crab) at 10, and has 9 coins left.
-
-        Crate 14 of 14: squid, on your list, and the last one
-          Nell   3 coins  bids 3, all they have, but would pay 23 (jealous)
-          Otto   0 coins  wants it, but is broke
-          Marta  0 coins  doesn't want it
-          Kofi   9 coins  bids 9, all they have, but would pay 16 (anxious)
-          25 24 23 22 21 20 19 18 17 16 15 14 13 12 11 10 9!
-        Kofi reaches for it. You have 10 coins, and need squid.
-        Buy at 9, or pass?
-        You can still win from here. Watch Nell's purse.
-        Kofi takes crate 14 (squid) at 9, and has 0 coins left.
-
-        The last squid has gone, and you needed it.
-        Type rewind to try another plan, or ask for a hint.
-        No plan wins from here. It slipped away at crate 14, so type: rewind 14
-        """
+    expect sitting("--banquet", ["hint", "p p p b p p b p p b b p p", "hint", "p", "hint"]).hints()
+      == [watch("Marta"), watch("Nell"), slipped_away(14)]
   })
 }
 
 test "a line of moves at a banquet stops at a crate that the cook can't pay for" with scenarios {
   with_game(() => {
-    expect sitting("--banquet", ["p b p b p p p b p b b"]).answers().join("\n") == """
-      Otto takes crate 1 (cod) at 14, and has 21 coins left.
-      You take crate 2 (tuna) at 13, and have 22 coins left.
-      Nell takes crate 3 (squid) at 17, and has 11 coins left.
-      You take crate 4 (crab) at 17, and have 5 coins left.
-      Otto takes crate 5 (squid) at 17, and has 4 coins left.
-      Marta takes crate 6 (sole) at 17, and has 7 coins left.
-      Kofi takes crate 7 (tuna) at 9, and has 24 coins left.
-      You can't pay for crate 8, so it's still on the block.
-
-      Crate 8 of 14: crab, on your list
-        Nell   11 coins  bids 10 (jealous)
-        Otto    4 coins  doesn't want it
-        Marta   7 coins  bids 7, all they have, but would pay 17 (rash)
-        Kofi   24 coins  bids 5
-        25 24 23 22 21 20 19 18 17 16 15 14 13 12 11 10!
-      Nell reaches for it. You have 5 coins, and need 2 crab and squid.
-      You can't pay 10, so pass.
-      """
+    game = sitting("--banquet", ["p b p b p p p b p b b"])
+    expect game.last_answer()
+      .contains("\nYou can't pay for crate 8, so it's still on the block.\n\nCrate 8 of 14")
+    expect game.prompt().ends_with("\nYou can't pay 10, so pass.")
   })
 }
 
 test "a crate beyond the list's count isn't needed, and fills no other gap" with scenarios {
   with_game(() => {
-    expect sitting("--banquet", ["p b p p p p", "b"]).answers().join("\n") == """
-      Otto takes crate 1 (cod) at 14, and has 21 coins left.
-      You take crate 2 (tuna) at 13, and have 22 coins left.
-      Nell takes crate 3 (squid) at 17, and has 11 coins left.
-      Marta takes crate 4 (crab) at 17, and has 7 coins left.
-      Otto takes crate 5 (squid) at 17, and has 4 coins left.
-      Marta takes crate 6 (sole) at 7, and has 0 coins left.
-
-      Crate 7 of 14: tuna
-        Nell   11 coins  doesn't want it
-        Otto    4 coins  bids 4, all they have, but would pay 10
-        Marta   0 coins  wants it, but is broke
-        Kofi   33 coins  bids 9
-        25 24 23 22 21 20 19 18 17 16 15 14 13 12 11 10 9!
-      Kofi reaches for it. You have 22 coins, and need 3 crab and squid.
-      Buy at 9, or pass?
-      You take crate 7 (tuna) at 9, and have 13 coins left.
-
-      Crate 8 of 14: crab, on your list
-        Nell   11 coins  bids 10 (jealous)
-        Otto    4 coins  doesn't want it
-        Marta   0 coins  wants it, but is broke
-        Kofi   33 coins  bids 5
-        25 24 23 22 21 20 19 18 17 16 15 14 13 12 11 10!
-      Nell reaches for it. You have 13 coins, and need 3 crab and squid.
-      Buy at 10, or pass?
-      """
+    // The cook has bought the list's one tuna at crate 2, and now buys another.
+    answers = sitting("--banquet", ["p b p p p p", "b"]).answers()
+    expect answers[0].contains("\nCrate 7 of 14: tuna\n")
+    for answer in answers { expect answer.contains(", and need 3 crab and squid.\n") }
   })
 }
 
@@ -699,34 +471,13 @@ test "a hint names nobody when only an empty purse matters" with scenarios {
 
 test "a cook who can't pay is told to pass, has to type it, and can take it back" with scenarios {
   with_game(() => {
-    block = """
-      Crate 1 of 6: crab, on your list
-        Yuki  19 coins  bids 12
-        Bram  24 coins  bids 13
-        25 24 23 22 21 20 19 18 17 16 15 14 13!
-      Bram reaches for it. You have 12 coins, and need crab and tuna.
-      You can't pay 13, so pass.
-      """
-    game = sitting("2", ["rewind", "b", "hint", "p", "undo"])
-    expect game.opening.ends_with("another rival get it.\n\n{block}")
-    expect game.answers().join("\n") == """
-      You're already at the first crate.
-      You can't pay for crate 1, so it's still on the block.
-
-      {block}
-      You can still win from here. Watch Yuki's purse.
-      Bram takes crate 1 (crab) at 13, and has 11 coins left.
-
-      Crate 2 of 6: hake
-        Yuki  19 coins  doesn't want it
-        Bram  11 coins  bids 11, all they have, but would pay 14
-        25 24 23 22 21 20 19 18 17 16 15 14 13 12 11!
-      Bram reaches for it. You have 12 coins, and need crab and tuna.
-      Buy at 11, or pass?
-      Back to crate 1.
-
-      {block}
-      """
+    game = sitting("2", ["b", "hint", "p", "undo"])
+    answers = game.answers()
+    expect game.opening.ends_with("\nYou can't pay 13, so pass.")
+    expect answers[0].starts_with("You can't pay for crate 1, so it's still on the block.\n")
+    expect answers[1] == watch("Yuki")
+    expect answers[2].starts_with("Bram takes crate 1 (crab) at 13")
+    expect answers[3].ends_with("\nYou can't pay 13, so pass.")
   })
 }
 
@@ -767,5 +518,32 @@ test "hint more says that there's no target only while there's a win to play for
       """
     expect sitting("3", ["p p b p", "hint", "hint more", "b", "hint more"]).hints()
       == ["You can still win from here.", "You can still win from here.\n{no_target}", win]
+  })
+}
+
+// Each is a whole sitting. Its first line is the command, and a line that was typed begins with
+// ">".
+const transcripts = embed "../test/transcripts/"
+
+fn Sitting.transcript(self) -> List<Text> {
+  var lines = @opening.lines().map(line => "{line}")
+  for exchange in @exchanges {
+    lines.push("> {exchange.line}".trim_end())
+    for line in exchange.answer.lines() { lines.push(line) }
+  }
+
+  lines
+}
+
+test "each sitting in test/transcripts is printed word for word" with scenarios {
+  set_time_limit(120s)
+  (name, bytes) = transcripts[each(0..transcripts.size)]
+  text = bytes.utf8() else panic("a transcript is text")
+  lines = text.lines()
+  arguments = lines[0].strip_prefix("$ pricefall") else panic("the command comes first")
+  typed = lines.filter_map(line => line.strip_prefix(">")?.trim_start())
+  with_game(() => {
+    printed = sitting(arguments, typed).transcript()
+    expect (name, printed.join("\n")) == (name, lines[1..].join("\n"))
   })
 }
