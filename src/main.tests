@@ -386,7 +386,7 @@ test "a target can be a single coin, or several crates away" with scenarios {
   })
 }
 
-test "at a banquet, each rival who explains the win has a target" with scenarios {
+test "a banquet's target is for the rival whom the hint names" with scenarios {
   set_time_limit(120s)
   with_game(() => {
     marta = "{watch("Marta")}\nGet Marta down to 0 coins by crate 7."
@@ -422,14 +422,10 @@ test "hint more adds nothing when no plan wins, or after a win" with scenarios {
 test "a target whose crate has gone isn't given, until a rewind brings it back" with scenarios {
   set_time_limit(120s)
   with_game(() => {
-    // Bram is down to 7 coins already, and now has to spend those too.
-    expect sitting("6", ["p b", "hint more"]).last_answer() == "{watch("Bram")}\n{no_target}"
-    expect sitting("6", ["p b", "undo", "hint more"]).last_answer()
-      == "{watch("Bram")}\nBram is already down to 7 coins, low enough for crate 2."
-
-    // Nell's crate was 10, and has gone by the time that a hint first names her.
-    expect sitting("--banquet 1", ["p p p b p p b p p b b p p", "hint more"]).last_answer()
-      == "{watch("Nell")}\n{no_target}"
+    // Bram is down to 7 coins at crate 2, and after that has to spend those too.
+    met = "{watch("Bram")}\nBram is already down to 7 coins, low enough for crate 2."
+    expect sitting("6", ["p", "hint more", "b", "hint more", "hint", "undo", "hint more"]).hints()
+      == [met, "{watch("Bram")}\n{no_target}", watch("Bram"), met]
   })
 }
 
@@ -481,15 +477,10 @@ test "a cook who can't pay is told to pass, has to type it, and can take it back
   })
 }
 
-test "hint more says that there's no target once its crate has gone" with scenarios {
+test "a rival who is still watched after their crate gets no later target" with scenarios {
   set_time_limit(120s)
   with_game(() => {
-    expect sitting("6", ["p", "hint more", "b", "hint more", "hint"]).hints() == [
-      "{watch("Bram")}\nBram is already down to 7 coins, low enough for crate 2.",
-      "{watch("Bram")}\n{no_target}",
-      watch("Bram"),
-    ]
-
+    // Otto explains the win by crate 7, as Marta does.
     marta = "{watch("Marta")}\nGet Marta down to 0 coins by crate 7."
     otto = "{watch("Otto")}\n{no_target}"
     lines = [
@@ -497,6 +488,10 @@ test "hint more says that there's no target once its crate has gone" with scenar
       "hint more",
     ]
     expect sitting("--banquet", lines).hints() == [marta, watch("Otto"), otto, otto, marta]
+
+    // Nell explains it by crate 10, and this is crate 14.
+    expect sitting("--banquet 1", ["p p p b p p b p p b b p p", "hint more"]).last_answer()
+      == "{watch("Nell")}\n{no_target}"
   })
 }
 
