@@ -25,10 +25,10 @@ pub spec fn is_deep(found: Offer) -> Bool {
 pub fn offer(number: Number) -> Offer {
   claim terminates
   claim result.series == :banquet and generator.takes_thought(result) and is_deep(result)
-  claim every moment in result.overspends { result.depends_on(moment) }
+  claim result.is_rightly_credited()
 
-  found = if number == 1 { first_offer() } else { search(number, generator.max_attempts) }
-  found else panic("every number has a banquet that's fit to offer")
+  search(number, generator.max_attempts)
+    else panic("every number has a banquet that's fit to offer")
 }
 
 // About one attempt in 50 succeeds, so even the unluckiest of all the numbers should need only some
@@ -39,19 +39,20 @@ fn search(number: Number, attempts: Size) -> Offer? {
     found.series == :banquet and generator.takes_thought(found) and is_deep(found)
   }
 
-  claim if result is some(found) {
-    every moment in found.overspends { found.depends_on(moment) }
-  }
+  claim if result is some(found) { found.is_rightly_credited() }
 
   var rng = random.new(number)
   for _ in 0..attempts {
-    if attempt(edit rng) is some(found) { return found }
+    found = attempt(edit rng, number) else continue
+    if found.is_rightly_credited() { return found }
   }
 
   none
 }
 
-fn attempt(edit rng: random.Rng) -> Offer? {
+fn attempt(edit rng: random.Rng, number: Number) -> Offer? {
+  if number == 1 { return check(first_banquet()) }
+
   var auction = draw_banquet(edit rng)
   if not auction.crates.all(fish => generator.is_wanted(auction, fish)) { return none }
   auction.purse = try generator.least_purse(auction)
@@ -59,7 +60,7 @@ fn attempt(edit rng: random.Rng) -> Offer? {
 
   // Spare coins keep the purse from giving away the bill, but they often let a second play win.
   auction.purse += rng.below(3)
-  check_credit(check(auction) else exact)
+  check(auction) else exact
 }
 
 fn draw_banquet(edit rng: random.Rng) -> Auction {
@@ -104,14 +105,6 @@ fn check(auction: Auction) -> Offer? {
   if plans.count_plays(Market(auction), limit: min_plays) < min_plays { return none }
   found
 }
-
-// Turns down a banquet whose win would be credited to a rival who made no difference. This isn't
-// part of `check`, since spare coins can change who overspends, and only the finished board counts.
-fn check_credit(take found: Offer) -> Offer? {
-  if found.overspends.all(moment => found.depends_on(moment)) { found } else { none }
-}
-
-fn first_offer() -> Offer? { check_credit(try check(first_banquet())) }
 
 // The owner chose this board.
 fn first_banquet() -> Auction {

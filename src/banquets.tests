@@ -2,7 +2,7 @@ import ./reader { read_board }
 import ./screen
 
 test "banquet 1 passes the checks, and three rivals overspend in it" {
-  found = check(first_banquet()) else panic("banquet 1 is fit to offer")
+  found = search(1, attempts: 1) else panic("banquet 1 is fit to offer")
   expect found.overspends.map(moment => found.auction.rivals[moment.seat].name)
     == ["Marta", "Otto", "Nell"]
   expect read_board(screen.board(Market(found.auction))).plays() >= 200

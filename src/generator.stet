@@ -48,22 +48,20 @@ pub spec fn takes_thought(found: Offer) -> Bool {
 pub fn offer(number: Number) -> Offer {
   claim terminates
   claim result.series == :auction and takes_thought(result)
-
-  // Only the first overspend explains a numbered auction's win.
-  claim result.depends_on(result.overspends[0])
+  claim result.is_rightly_credited()
 
   search(number, max_attempts) else panic("every level has auctions that are fit to offer")
 }
 
 fn search(number: Number, attempts: Size) -> Offer? {
   claim if result is some(found) {
-    found.series == :auction and takes_thought(found) and found.depends_on(found.overspends[0])
+    found.series == :auction and takes_thought(found) and found.is_rightly_credited()
   }
 
   var rng = random.new(number)
   for _ in 0..attempts {
     found = attempt(edit rng, number) else continue
-    if found.depends_on(found.overspends[0]) { return found }
+    if found.is_rightly_credited() { return found }
   }
 
   none

@@ -39,7 +39,10 @@ test "an auction keeps its board if the rival who made no difference doesn't exp
   set_time_limit(120s)
   found = offer(796)
   expect found.auction.rivals.map(rival => rival.name) == ["Nell", "Yuki", "Pavel"]
-  expect found.overspends.map(moment => found.depends_on(moment)) == [true, false]
+
+  start = Market(found.auction)
+  expect found.overspends.map(moment => plans.depends_on_purse(start, found.solution, moment.seat))
+    == [true, false]
 }
 
 test "the least purse is the bill of the cheapest plan" {

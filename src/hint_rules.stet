@@ -18,14 +18,9 @@ pub spec fn is_on_the_way(offer: Offer, market: Market) -> Bool {
   market.turn() <= offer.ending.turn() and market == offer.ending.as_of(market.turn())
 }
 
-// Whether the plan would fail if this one rival had 999 coins, from the crate on the block onward.
-pub spec fn purse_matters(market: Market, plan: [Move], seat: Size) -> Bool {
-  seat < market.auction.rivals.size and not plans.is_winning(market.with_deep_purse(seat), plan)
-}
-
 // An empty purse can matter too, but nothing that the player does can change it.
 pub spec fn is_worth_watching(market: Market, plan: [Move], seat: Size) -> Bool {
-  purse_matters(market, plan, seat) and market.rival_coins(seat) >= 1
+  plans.purse_matters(market, plan, seat) and market.rival_coins(seat) >= 1
 }
 
 // Whether a rival has more coins than the other, or as many and isn't listed later.

@@ -127,8 +127,7 @@ pub fn rival_to_watch(market: Market, plan: [Move], favorites: [Size]) -> Size? 
   }
 
   for seat in favorites {
-    if market.rival_coins(seat) == 0 { continue }
-    if not plans.wins(market.with_deep_purse(seat), plan) { return seat }
+    if can_be_named(market, plan, seat) { return seat }
   }
 
   var richest: Size? = none
@@ -140,12 +139,15 @@ pub fn rival_to_watch(market: Market, plan: [Move], favorites: [Size]) -> Size? 
       }
     }
 
-    if market.rival_coins(seat) == 0 { continue }
-    if plans.wins(market.with_deep_purse(seat), plan) { continue }
+    if not can_be_named(market, plan, seat) { continue }
     if richest is not some(best) or market.rival_coins(seat) > market.rival_coins(best) {
       richest = seat
     }
   }
 
   richest
+}
+
+fn can_be_named(market: Market, plan: [Move], seat: Size) -> Bool {
+  market.rival_coins(seat) > 0 and plans.depends_on_purse(market, plan, seat)
 }

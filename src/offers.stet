@@ -48,11 +48,14 @@ pub fn Offer.explaining_seats(self) -> List<Size> {
   @explained_overspends().map(moment => moment.seat)
 }
 
-// Whether the solution would fail if the rival who overspent had started with 999 coins.
-pub fn Offer.depends_on(self, moment: Overspend) -> Bool {
-  require moment.seat < @auction.rivals.size
+// Whether every rival who explains the win made a difference to it.
+pub fn Offer.is_rightly_credited(self) -> Bool {
+  claim result == every moment in @explained_overspends() {
+    plans.purse_matters(Market(@auction), @solution, moment.seat)
+  }
 
-  not plans.wins(Market(@auction).with_deep_purse(moment.seat), @solution)
+  start = Market(@auction)
+  @explaining_seats().all(seat => plans.depends_on_purse(start, @solution, seat))
 }
 
 pub type Flaw = too_large | unaffordable | grabbing_wins | several_plans | no_overspend

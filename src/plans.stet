@@ -22,6 +22,11 @@ pub spec fn slipped_away_at(market: Market, turn: Size) -> Bool {
     and every later in turn + 1..=market.turn() { not is_winnable(market.as_of(later)) }
 }
 
+// Whether the plan would fail if this one rival had 999 coins, from the crate on the block onward.
+pub spec fn purse_matters(market: Market, plan: [Move], seat: Size) -> Bool {
+  seat < market.auction.rivals.size and not is_winning(market.with_deep_purse(seat), plan)
+}
+
 // Whether every plan that wins begins with these moves.
 pub spec fn is_forced(market: Market, moves: [Move]) -> Bool {
   every plan: List<Move> {
@@ -78,6 +83,15 @@ pub fn wins(market: Market, plan: [Move]) -> Bool {
   move = plan.first() else return false
   next = market.after(move) else return false
   wins(next, plan[1..])
+}
+
+// Whether a rival's purse makes a difference to a plan that wins.
+pub fn depends_on_purse(market: Market, plan: [Move], seat: Size) -> Bool {
+  require seat < market.auction.rivals.size
+
+  claim result == purse_matters(market, plan, seat)
+
+  not wins(market.with_deep_purse(seat), plan)
 }
 
 // Returns a plan that wins, or none if there isn't one. It ends with the purchase that wins.

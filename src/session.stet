@@ -19,7 +19,7 @@ pub type Session { number: Number, offer: Offer, market: Market }
 
   // The winning moves would fail if any one rival who explains the win had started with 999 coins.
   claim every moment in @offer.explained_overspends() {
-    hint_rules.purse_matters(Market(@offer.auction), @offer.solution, moment.seat)
+    plans.purse_matters(Market(@offer.auction), @offer.solution, moment.seat)
   }
 
 pub fn Session.new(series: Series, number: Number) -> Session {
