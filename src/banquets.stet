@@ -2,6 +2,7 @@
 import random
 import ./auction { Auction, Fish, Price, Rival, Want }
 import ./generator { Number }
+import ./interest { is_interesting, takes_thought }
 import ./market { Market }
 import ./offers { Offer }
 import ./overspends
@@ -24,7 +25,7 @@ pub spec fn is_deep(found: Offer) -> Bool {
 // A number always gives the same banquet.
 pub fn offer(number: Number) -> Offer {
   claim terminates
-  claim result.series == :banquet and generator.takes_thought(result) and is_deep(result)
+  claim result.series == :banquet and takes_thought(result) and is_deep(result)
   claim result.is_rightly_credited()
 
   search(number, generator.max_attempts)
@@ -36,7 +37,7 @@ pub fn offer(number: Number) -> Offer {
 // rivals, or fewer wants, hardly any draw has enough plays.
 fn search(number: Number, attempts: Size) -> Offer? {
   claim if result is some(found) {
-    found.series == :banquet and generator.takes_thought(found) and is_deep(found)
+    found.series == :banquet and takes_thought(found) and is_deep(found)
   }
 
   claim if result is some(found) { found.is_rightly_credited() }
@@ -91,17 +92,17 @@ fn draw_banquet(edit rng: random.Rng) -> Auction {
   Auction { crates, rivals, purse: 60, list: list.sorted_by(each => Int(each)) }
 }
 
-// A banquet has to pass every check that a head chef's auction does, and be deep too.
+// A banquet has to be fair and interesting, as any auction does, and deep too.
 fn check(auction: Auction) -> Offer? {
   claim if result is some(found) {
     found.series == :banquet
       and found.auction == auction
-      and generator.takes_thought(found)
+      and takes_thought(found)
       and is_deep(found)
   }
 
   found = offers.check(:banquet, auction) catch _flaw { return none }
-  if found.overspends.size < 2 or not generator.is_interesting(found, :head_chef) { return none }
+  if found.overspends.size < 2 or not is_interesting(found) { return none }
   if plans.count_plays(Market(auction), limit: min_plays) < min_plays { return none }
   found
 }

@@ -1,7 +1,8 @@
 // Makes the numbered auctions. A number always gives the same auction, and later ones are harder.
 import random
 import ./auction { Auction, Fish, Rival, Temper, Want }
-import ./market { Market, Move }
+import ./interest { is_interesting, takes_thought }
+import ./market { Market }
 import ./offers { Offer }
 import ./plans
 
@@ -35,16 +36,6 @@ pub const names: List<Text> = [
 // means that a change has made a level's demands too hard to meet.
 pub const max_attempts = 1_000_000
 
-// Whether the solution is beyond a player who waits for the last crates, or ignores the tempers.
-pub spec fn takes_thought(found: Offer) -> Bool {
-  auction = found.auction
-  calm = auction.rivals.map(rival => Rival { ..rival, temper: :steady })
-  not plans.waiting_wins(Market(auction))
-    and if auction.rivals.any(rival => rival.temper != :steady) {
-      not plans.is_winning(Market(Auction { ..auction, rivals: calm }), found.solution)
-    }
-}
-
 pub fn offer(number: Number) -> Offer {
   claim terminates
   claim result.series == :auction and takes_thought(result)
@@ -73,7 +64,12 @@ fn attempt(edit rng: random.Rng, number: Number) -> Offer? {
   auction.purse = try least_purse(auction)
   auction.purse += rng.below(3)  // Spare coins, so that the purse doesn't give away the exact bill.
   found = offers.check(:auction, auction) catch _flaw { return none }
-  if is_interesting(found, level_of(number)) { found } else { none }
+  if level_of(number).feint and not has_feint(found) { return none }
+  if is_interesting(found) { found } else { none }
+}
+
+fn has_feint(found: Offer) -> Bool {
+  found.solution.count(move => move == :buy) > found.auction.list.size
 }
 
 fn draw_auction(edit rng: random.Rng, number: Number) -> Auction {
@@ -138,49 +134,4 @@ pub fn least_purse(take auction: Auction) -> Int? {
     least = bill
     auction.purse = bill - 1
   }
-}
-
-// Turns down auctions that are fair but dull.
-pub fn is_interesting(found: Offer, level: Level) -> Bool {
-  claim if result { takes_thought(found) }
-
-  auction = found.auction
-  has_feint = found.solution.count(move => move == :buy) > auction.list.size
-  if level.feint and not has_feint { return false }
-
-  sales = plans.follow(Market(auction), found.solution).ledger
-  lasts_to_the_end = sales.size >= auction.crates.size - 1
-  has_no_giveaway = sales.all(sale => sale.buyer != :cook or sale.price > 1)
-  has_no_bystander = every seat in 0..auction.rivals.size {
-    sales.any(sale => sale.bids[seat] == sale.price > 0)
-  }
-
-  lasts_to_the_end
-    and has_no_giveaway
-    and has_no_bystander
-    and 3 * real_choices(found) >= 2 * auction.crates.size
-    and not plans.shortcut_wins(Market(auction), :wait)
-    and tempers_matter(found)
-}
-
-// At how many of the solution's crates the cook could either buy or pass.
-fn real_choices(found: Offer) -> Int {
-  var market = Market(found.auction), count = 0
-  for move in found.solution {
-    if market.can_afford() { count += 1 }
-    market = plans.follow(market, [move])
-  }
-
-  count
-}
-
-// A player who ignores the tempers mustn't arrive at the solution.
-fn tempers_matter(found: Offer) -> Bool {
-  auction = found.auction
-  calm = Auction {
-    ..auction,
-    rivals: auction.rivals.map(rival => Rival { ..rival, temper: :steady }),
-  }
-
-  calm == auction or not plans.wins(Market(calm), found.solution)
 }

@@ -1,3 +1,5 @@
+import ./interest
+
 test "a number always gives the same auction, and the next number another" {
   expect offer(3).auction == offer(3).auction
   expect offer(3).auction != offer(4).auction
@@ -27,7 +29,7 @@ test "the cook has a choice of crates for each fish, and waiting for the last on
 test "every fish has a rival who wants it, and the cook can pay for most crates on the way" {
   found = offer(each(1..=14))
   expect found.auction.crates.all(fish => is_wanted(found.auction, fish))
-  expect real_choices(found) > found.auction.crates.size / 2
+  expect interest.real_choices(found) > found.auction.crates.size / 2
 }
 
 test "an old salt has to buy a crate just to deny it to a rival" {

@@ -58,7 +58,6 @@ pub fn Session.respond(edit self, command: Command) -> Text? {
     banquets.offer,
     generator.offer,
     generator.least_purse,
-    generator.real_choices,
     plans.follow,
     "deep recursion",
   ]
@@ -68,7 +67,6 @@ pub fn Session.respond(edit self, command: Command) -> Text? {
     banquets.offer never called
       and generator.offer never called
       and generator.least_purse never called
-      and generator.real_choices never called
       and plans.follow never called
   }
 
