@@ -1,6 +1,7 @@
 // Makes the banquets: longer auctions with a bigger list, and too many plays to try them all.
 import random
 import ./auction { Auction, Fish, Price, Rival, Want }
+import ./drafts
 import ./generator { Number }
 import ./interest { is_interesting, takes_thought }
 import ./market { Market }
@@ -54,9 +55,7 @@ fn search(number: Number, attempts: Size) -> Offer? {
 fn attempt(edit rng: random.Rng, number: Number) -> Offer? {
   if number == 1 { return check(first_banquet()) }
 
-  var auction = draw_banquet(edit rng)
-  if not auction.crates.all(fish => generator.is_wanted(auction, fish)) { return none }
-  auction.purse = try generator.least_purse(auction)
+  var auction = try drafts.tighten(draw_banquet(edit rng))
   exact = try check(auction)
 
   // Spare coins keep the purse from giving away the bill, but they often let a second play win.
@@ -69,22 +68,14 @@ fn draw_banquet(edit rng: random.Rng) -> Auction {
 
   // Three crates of one fish and two others, or two each of two fish and one other.
   list = fish[..3] + [fish[0], fish[rng.below(2)]]
+  crates = drafts.draw_crates(edit rng, fish, list, crate_count)
 
-  // Every fish comes up, and a needed one with a crate to spare, so that there's always a choice.
-  var crates = fish + list
-  while crates.size < crate_count { crates.push(fish[rng.below(fish.size)]) }
-  rng.shuffle(edit crates)
-
-  var tempers = generator.draw_each_temper(edit rng)
+  var tempers = drafts.draw_each_temper(edit rng)
   rng.shuffle(edit tempers)
 
   var rivals = List<Rival>()
-  for seat, name in rng.sample(generator.names, tempers.size) {
-    var prices = List<Want>()
-    for wanted in rng.sample(fish, 3) {
-      prices.push(Want { fish: wanted, price: rng.between(4, 15) })
-    }
-
+  for seat, name in rng.sample(drafts.names, tempers.size) {
+    prices = drafts.draw_wants(edit rng, fish, 3)
     rivals.push(Rival { name, purse: rng.between(28, 42), wants: prices, temper: tempers[seat] })
   }
 

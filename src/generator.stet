@@ -1,10 +1,9 @@
 // Makes the numbered auctions. A number always gives the same auction, and later ones are harder.
 import random
-import ./auction { Auction, Fish, Rival, Temper, Want }
+import ./auction { Auction, Fish, Rival, Temper }
+import ./drafts
 import ./interest { is_interesting, takes_thought }
-import ./market { Market }
 import ./offers { Offer }
-import ./plans
 
 pub type Number = Int where it >= 1
 
@@ -26,10 +25,6 @@ pub table level_of(number: Number) -> Level {
   10..=14 => :head_chef
   else    => :old_salt
 }
-
-pub const names: List<Text> = [
-  "Marta", "Otto", "Ines", "Bram", "Yuki", "Dara", "Pavel", "Nell", "Kofi",
-]
 
 // An old salt's auction is the rarest, at about one attempt in 10,000. The chance that a number
 // needs this many is then below 1 in 10^40, and there are fewer than 10^19 numbers. So running out
@@ -59,9 +54,7 @@ fn search(number: Number, attempts: Size) -> Offer? {
 }
 
 fn attempt(edit rng: random.Rng, number: Number) -> Offer? {
-  var auction = draw_auction(edit rng, number)
-  if not auction.crates.all(fish => is_wanted(auction, fish)) { return none }
-  auction.purse = try least_purse(auction)
+  var auction = try drafts.tighten(draw_auction(edit rng, number))
   auction.purse += rng.below(3)  // Spare coins, so that the purse doesn't give away the exact bill.
   found = offers.check(:auction, auction) catch _flaw { return none }
   if level_of(number).feint and not has_feint(found) { return none }
@@ -76,20 +69,13 @@ fn draw_auction(edit rng: random.Rng, number: Number) -> Auction {
   level = level_of(number)
   fish = rng.sample(Fish.all, level.fish)
   list = copy fish[..level.list]
-
-  // Every fish comes up, and a needed one at least twice, so that there's always a choice.
-  var crates = fish + list
-  while crates.size < level.crates { crates.push(fish[rng.below(fish.size)]) }
-  rng.shuffle(edit crates)
+  crates = drafts.draw_crates(edit rng, fish, list, level.crates)
 
   tempers = draw_tempers(edit rng, number)
   var rivals = List<Rival>()
-  for seat, name in rng.sample(names, level.rivals) {
-    var wants = List<Want>()
-    for wanted in rng.sample(fish, rng.between(2, min(3, fish.size))) {
-      wants.push(Want { fish: wanted, price: rng.between(4, 15) })
-    }
-
+  for seat, name in rng.sample(drafts.names, level.rivals) {
+    want_count = rng.between(2, min(3, fish.size))
+    wants = drafts.draw_wants(edit rng, fish, want_count)
     rivals.push(Rival { name, purse: rng.between(12, 28), wants, temper: tempers[seat] })
   }
 
@@ -97,41 +83,13 @@ fn draw_auction(edit rng: random.Rng, number: Number) -> Auction {
   Auction { crates, rivals, purse: 12 * level.list, list: list.sorted_by(each => Int(each)) }
 }
 
-// One of each kind other than steady.
-pub fn draw_each_temper(edit rng: random.Rng) -> List<Temper> {
-  [
-    :stubborn(rng.between(2, 4)),
-    :rash(rng.between(13, 18)),
-    :anxious(rng.between(4, 8)),
-    :jealous(rng.between(2, 4)),
-  ]
-}
-
 // One for each seat. Auctions 2 to 5 introduce the kinds in order.
 fn draw_tempers(edit rng: random.Rng, number: Number) -> List<Temper> {
   level = level_of(number)
-  kinds = draw_each_temper(edit rng)
+  kinds = drafts.draw_each_temper(edit rng)
   first = if level.tempers > 1 { rng.below(kinds.size) } else { (number - 2).floor_mod(kinds.size) }
   var tempers = List.filled_by(level.tempers, at => kinds[(first + at) % kinds.size])
   tempers.grow_to(level.rivals, :steady)
   rng.shuffle(edit tempers)
   tempers
-}
-
-pub fn is_wanted(auction: Auction, fish: Fish) -> Bool {
-  auction.rivals.any(rival => rival.usual_price(fish) is not none)
-}
-
-// The smallest purse that can fill the list, or none if even the auction's own can't.
-pub fn least_purse(take auction: Auction) -> Int? {
-  var least: Int? = none
-  loop {
-    decreases auction.purse
-
-    start = Market(copy auction)
-    plan = plans.find_plan(start) else return least
-    bill = plans.follow(start, plan).spent_by(:cook)
-    least = bill
-    auction.purse = bill - 1
-  }
 }

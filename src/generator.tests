@@ -1,4 +1,5 @@
-import ./interest
+import ./market { Market }
+import ./plans
 
 test "a number always gives the same auction, and the next number another" {
   expect offer(3).auction == offer(3).auction
@@ -28,7 +29,10 @@ test "the cook has a choice of crates for each fish, and waiting for the last on
 
 test "every fish has a rival who wants it, and the cook can pay for most crates on the way" {
   found = offer(each(1..=14))
-  expect found.auction.crates.all(fish => is_wanted(found.auction, fish))
+  for fish in found.auction.crates {
+    expect found.auction.rivals.any(rival => rival.usual_price(fish) is not none)
+  }
+
   expect interest.real_choices(found) > found.auction.crates.size / 2
 }
 
@@ -45,13 +49,6 @@ test "an auction keeps its board if the rival who made no difference doesn't exp
   start = Market(found.auction)
   expect found.overspends.map(moment => plans.depends_on_purse(start, found.solution, moment.seat))
     == [true, false]
-}
-
-test "the least purse is the bill of the cheapest plan" {
-  auction = Auction { ..offer(1).auction, purse: 99 }
-  least = least_purse(auction) else panic("auction 1 can be won")
-  expect plans.find_plan(Market(Auction { ..auction, purse: least })) is not none
-  expect least_purse(Auction { ..auction, purse: least - 1 }) is none
 }
 
 test "the search gives up after its last attempt, and no sooner" {

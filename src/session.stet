@@ -1,6 +1,7 @@
 // One sitting at the game. It takes commands and returns what to print, and uses no ports.
 import ./banquets
 import ./commands { Command }
+import ./drafts
 import ./generator { Number }
 import ./help
 import ./hint_rules
@@ -57,7 +58,7 @@ pub fn Session.respond(edit self, command: Command) -> Text? {
   claim never panics except [
     banquets.offer,
     generator.offer,
-    generator.least_purse,
+    drafts.least_purse,
     plans.follow,
     "deep recursion",
   ]
@@ -66,7 +67,7 @@ pub fn Session.respond(edit self, command: Command) -> Text? {
   claim if command is not (:next | :auction(_) | :banquet(_)) {
     banquets.offer never called
       and generator.offer never called
-      and generator.least_purse never called
+      and drafts.least_purse never called
       and plans.follow never called
   }
 
