@@ -1,11 +1,10 @@
-// Makes the banquets: longer auctions with a bigger list, and too many plays to try them all.
+// Draws the banquets: longer auctions with a bigger list, and too many plays to try them all.
 import random
 import ./auction { Auction, Fish, Price, Rival, Want }
 import ./drafts
-import ./generator { Number }
 import ./interest { is_interesting, takes_thought }
 import ./market { Market }
-import ./offers { Offer }
+import ./offers { Number, Offer }
 import ./overspends
 import ./plans
 
@@ -23,36 +22,14 @@ pub spec fn is_deep(found: Offer) -> Bool {
     and overspends.has_overspend(ending, found.overspends[1])
 }
 
-// A number always gives the same banquet.
-pub fn offer(number: Number) -> Offer {
-  claim terminates
-  claim result.series == :banquet and takes_thought(result) and is_deep(result)
-  claim result.is_rightly_credited()
-
-  search(number, generator.max_attempts)
-    else panic("every number has a banquet that's fit to offer")
-}
-
 // About one attempt in 50 succeeds, so even the unluckiest of all the numbers should need only some
 // 2,300. That's what keeps every banquet within a few seconds, and it's easily lost: with poorer
 // rivals, or fewer wants, hardly any draw has enough plays.
-fn search(number: Number, attempts: Size) -> Offer? {
+pub fn attempt(edit rng: random.Rng, number: Number) -> Offer? {
   claim if result is some(found) {
     found.series == :banquet and takes_thought(found) and is_deep(found)
   }
 
-  claim if result is some(found) { found.is_rightly_credited() }
-
-  var rng = random.new(number)
-  for _ in 0..attempts {
-    found = attempt(edit rng, number) else continue
-    if found.is_rightly_credited() { return found }
-  }
-
-  none
-}
-
-fn attempt(edit rng: random.Rng, number: Number) -> Offer? {
   if number == 1 { return check(first_banquet()) }
 
   var auction = try drafts.tighten(draw_banquet(edit rng))

@@ -1,26 +1,23 @@
+import ./generator { offer }
 import ./reader { read_board }
 import ./screen
 
 test "banquet 1 passes the checks, and three rivals overspend in it" {
-  found = search(1, attempts: 1) else panic("banquet 1 is fit to offer")
+  found = check(first_banquet()) else panic("banquet 1 is fit to offer")
+  expect found.is_rightly_credited()
+  expect offer(:banquet, 1) == found
   expect found.overspends.map(moment => found.auction.rivals[moment.seat].name)
     == ["Marta", "Otto", "Nell"]
   expect read_board(screen.board(Market(found.auction))).plays() >= 200
 }
 
 test "a head chef's auction is too shallow for a banquet" {
-  expect check(generator.offer(each(10..=14)).auction) is none
-}
-
-test "a number always gives the same banquet, and the next number another" {
-  expect offer(1).auction == first_banquet()
-  expect offer(2) == offer(2)
-  expect offer(2).auction != offer(3).auction
+  expect check(offer(:auction, each(10..=14)).auction) is none
 }
 
 // Checks all that the ticket promises of a banquet, by the model's reading of its board.
 fn check_promises(number: Number) {
-  auction = offer(number).auction
+  auction = offer(:banquet, number).auction
   expect (auction.crates.size, auction.rivals.size) == (14, 4)
   expect (auction.list.size, Set.of(auction.list).size) == (5, 3)
 
@@ -58,11 +55,6 @@ test "any banquet keeps every promise" (number: Number) {
   check_promises(number)
 }
 
-test "a banquet takes few attempts, so that it's soon ready" {
-  set_time_limit(120s)
-  expect search(each(2..=30), attempts: 400) is not none
-}
-
 test "200 plays are enough" {
-  expect read_board(screen.board(Market(offer(99).auction))).plays() == 200
+  expect read_board(screen.board(Market(offer(:banquet, 99).auction))).plays() == 200
 }

@@ -1,6 +1,6 @@
 // Turns a line of input into a command.
-import ./generator { Number }
 import ./market { Move }
+import ./offers { Number }
 
 pub type Command =
   | moves(List<Move>)

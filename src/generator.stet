@@ -1,95 +1,43 @@
-// Makes the numbered auctions. A number always gives the same auction, and later ones are harder.
+// Finds the board for a number in either series. A number always gives the same board.
 import random
-import ./auction { Auction, Fish, Rival, Temper }
-import ./drafts
-import ./interest { is_interesting, takes_thought }
-import ./offers { Offer }
-
-pub type Number = Int where it >= 1
-
-// `tempers` is how many of the rivals aren't steady. With `feint`, the solution has to buy a crate
-// that the cook doesn't need, just to deny it to a rival.
-pub table Level | title: Str | crates: Size | fish: Size | list: Size | rivals: Size | tempers: Size
-    | feint: Bool {
-  apprentice | "Apprentice" | 5  | 3 | 2 | 2 | 0 | false
-  line_cook  | "Line cook"  | 6  | 3 | 2 | 2 | 1 | false
-  sous_chef  | "Sous chef"  | 8  | 4 | 3 | 3 | 2 | false
-  head_chef  | "Head chef"  | 10 | 5 | 3 | 4 | 4 | false
-  old_salt   | "Old salt"   | 9  | 4 | 2 | 3 | 3 | true
-}
-
-pub table level_of(number: Number) -> Level {
-  1       => :apprentice
-  2..=5   => :line_cook
-  6..=9   => :sous_chef
-  10..=14 => :head_chef
-  else    => :old_salt
-}
+import ./banquets
+import ./interest
+import ./levels
+import ./offers { Number, Offer, Series }
 
 // An old salt's auction is the rarest, at about one attempt in 10,000. The chance that a number
 // needs this many is then below 1 in 10^40, and there are fewer than 10^19 numbers. So running out
 // means that a change has made a level's demands too hard to meet.
-pub const max_attempts = 1_000_000
+const max_attempts = 1_000_000
 
-pub fn offer(number: Number) -> Offer {
-  claim terminates
-  claim result.series == :auction and takes_thought(result)
-  claim result.is_rightly_credited()
-
-  search(number, max_attempts) else panic("every level has auctions that are fit to offer")
+spec fn is_fit_for(series: Series, found: Offer) -> Bool {
+  found.series == series
+    and interest.takes_thought(found)
+    and found.is_rightly_credited()
+    and if series == :banquet { banquets.is_deep(found) }
 }
 
-fn search(number: Number, attempts: Size) -> Offer? {
-  claim if result is some(found) {
-    found.series == :auction and takes_thought(found) and found.is_rightly_credited()
-  }
+pub fn offer(series: Series, number: Number) -> Offer {
+  claim terminates
+  claim is_fit_for(series, result)
+
+  search(series, number, max_attempts) else panic("every number has a board that's fit to offer")
+}
+
+fn search(series: Series, number: Number, attempts: Size) -> Offer? {
+  claim if result is some(found) { is_fit_for(series, found) }
 
   var rng = random.new(number)
   for _ in 0..attempts {
-    found = attempt(edit rng, number) else continue
-    if found.is_rightly_credited() { return found }
+    drawn = match series {
+      :auction => levels.attempt(edit rng, number)
+      :banquet => banquets.attempt(edit rng, number)
+    }
+
+    // This comes last, since spare coins can change who overspends, and only the finished board
+    // counts.
+    if drawn is some(found) and found.is_rightly_credited() { return found }
   }
 
   none
-}
-
-fn attempt(edit rng: random.Rng, number: Number) -> Offer? {
-  var auction = try drafts.tighten(draw_auction(edit rng, number))
-  auction.purse += rng.below(3)  // Spare coins, so that the purse doesn't give away the exact bill.
-  found = offers.check(:auction, auction) catch _flaw { return none }
-  if level_of(number).feint and not has_feint(found) { return none }
-  if is_interesting(found) { found } else { none }
-}
-
-fn has_feint(found: Offer) -> Bool {
-  found.solution.count(move => move == :buy) > found.auction.list.size
-}
-
-fn draw_auction(edit rng: random.Rng, number: Number) -> Auction {
-  level = level_of(number)
-  fish = rng.sample(Fish.all, level.fish)
-  list = copy fish[..level.list]
-  crates = drafts.draw_crates(edit rng, fish, list, level.crates)
-
-  tempers = draw_tempers(edit rng, number)
-  var rivals = List<Rival>()
-  for seat, name in rng.sample(drafts.names, level.rivals) {
-    want_count = rng.between(2, min(3, fish.size))
-    wants = drafts.draw_wants(edit rng, fish, want_count)
-    rivals.push(Rival { name, purse: rng.between(12, 28), wants, temper: tempers[seat] })
-  }
-
-  // This purse is more than a puzzle should ever need, and `attempt` cuts it down.
-  Auction { crates, rivals, purse: 12 * level.list, list: list.sorted_by(each => Int(each)) }
-}
-
-// One for each seat. Auctions 2 to 5 introduce the kinds in order.
-fn draw_tempers(edit rng: random.Rng, number: Number) -> List<Temper> {
-  level = level_of(number)
-  kinds = drafts.draw_each_temper(edit rng)
-  first = if level.tempers > 1 { rng.below(kinds.size) } else { (number - 2).floor_mod(kinds.size) }
-  var tempers = List.filled_by(level.tempers, at => kinds[(first + at) % kinds.size])
-  tempers.grow_to(level.rivals, :steady)
-  rng.shuffle(edit tempers)
-  tempers
 }

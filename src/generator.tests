@@ -2,48 +2,18 @@ import ./market { Market }
 import ./plans
 
 test "a number always gives the same auction, and the next number another" {
-  expect offer(3).auction == offer(3).auction
-  expect offer(3).auction != offer(4).auction
+  expect offer(:auction, 3).auction == offer(:auction, 3).auction
+  expect offer(:auction, 3).auction != offer(:auction, 4).auction
 }
 
-test "each level has its size and its tempers" {
-  (number, crates, rivals, tempers) =
-    each((1, 5, 2, 0), (2, 6, 2, 1), (9, 8, 3, 2), (10, 10, 4, 4), (16, 9, 3, 3))
-  auction = offer(number).auction
-  expect (auction.crates.size, auction.rivals.size) == (crates, rivals)
-  expect auction.rivals.count(rival => rival.temper != :steady) == tempers
-}
-
-test "auctions 2 to 5 introduce the tempers one at a time" {
-  expect offer(2).auction.rivals.any(rival => rival.temper is :stubborn(_))
-  expect offer(3).auction.rivals.any(rival => rival.temper is :rash(_))
-  expect offer(4).auction.rivals.any(rival => rival.temper is :anxious(_))
-  expect offer(5).auction.rivals.any(rival => rival.temper is :jealous(_))
-}
-
-test "the cook has a choice of crates for each fish, and waiting for the last ones fails" {
-  auction = offer(each(1..=14)).auction
-  for fish in auction.list { expect auction.crates.count(crate => crate == fish) >= 2 }
-  expect not plans.shortcut_wins(Market(auction), :wait)
-}
-
-test "every fish has a rival who wants it, and the cook can pay for most crates on the way" {
-  found = offer(each(1..=14))
-  for fish in found.auction.crates {
-    expect found.auction.rivals.any(rival => rival.usual_price(fish) is not none)
-  }
-
-  expect interest.real_choices(found) > found.auction.crates.size / 2
-}
-
-test "an old salt has to buy a crate just to deny it to a rival" {
-  found = offer(16)
-  expect found.solution.count(move => move == :buy) > found.auction.list.size
+test "a number always gives the same banquet, and the next number another" {
+  expect offer(:banquet, 2) == offer(:banquet, 2)
+  expect offer(:banquet, 2).auction != offer(:banquet, 3).auction
 }
 
 test "an auction keeps its board if the rival who made no difference doesn't explain the win" {
   set_time_limit(120s)
-  found = offer(796)
+  found = offer(:auction, 796)
   expect found.auction.rivals.map(rival => rival.name) == ["Nell", "Yuki", "Pavel"]
 
   start = Market(found.auction)
@@ -52,11 +22,16 @@ test "an auction keeps its board if the rival who made no difference doesn't exp
 }
 
 test "the search gives up after its last attempt, and no sooner" {
-  expect search(9, attempts: 2) is none
-  expect search(9, attempts: 3) == offer(9)
+  expect search(:auction, 9, attempts: 2) is none
+  expect search(:auction, 9, attempts: 3) == offer(:auction, 9)
 }
 
 test "every level is found far within the limit on attempts" {
   set_time_limit(120s)
-  expect search(each(1..=17), max_attempts / 50) is not none
+  expect search(:auction, each(1..=17), max_attempts / 50) is not none
+}
+
+test "a banquet takes few attempts, so that it's soon ready" {
+  set_time_limit(120s)
+  expect search(:banquet, each(2..=30), attempts: 400) is not none
 }

@@ -60,12 +60,12 @@ fn check_promises(offer: Offer) {
 
 test "an offered auction plays as printed, has one winning plan, and needs an overspend" {
   set_time_limit(120s)
-  check_promises(generator.offer(each(1..=17)))
+  check_promises(generator.offer(:auction, each(1..=17)))
 }
 
 test "an auction that replaces one whose win was wrongly credited is still an old salt's" {
   set_time_limit(120s)
-  offer = generator.offer(each(2402, 4013115311796737718))
+  offer = generator.offer(:auction, each(2402, 4013115311796737718))
   check_promises(offer)
   expect (offer.auction.crates.size, offer.auction.rivals.size) == (9, 3)
   expect offer.solution.count(move => move == :buy) > offer.auction.list.size

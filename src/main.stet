@@ -1,9 +1,8 @@
 import cli
 import io
 import ./commands
-import ./generator { Number }
 import ./help
-import ./offers { Series }
+import ./offers { Number, Series }
 import ./session { Session }
 
 // Let the Price Fall: a shopping puzzle at a falling-price fish auction.

@@ -5,6 +5,7 @@ import ./overspends { Overspend }
 import ./plans
 
 pub type Series = auction | banquet
+pub type Number = Int where it >= 1  // of an offer in its series
 
 pub type Offer {
   pub readonly series: Series,

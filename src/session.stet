@@ -2,12 +2,13 @@
 import ./banquets
 import ./commands { Command }
 import ./drafts
-import ./generator { Number }
+import ./generator
 import ./help
 import ./hint_rules
 import ./hints
+import ./levels
 import ./market { Market, Move }
-import ./offers { Offer, Series }
+import ./offers { Number, Offer, Series }
 import ./overspends { Overspend }
 import ./plans
 import ./screen
@@ -25,21 +26,16 @@ pub type Session { number: Number, offer: Offer, market: Market }
 
 pub fn Session.new(series: Series, number: Number) -> Session {
   claim result.offer.series == series and result.number == number
-  claim if series == :auction { result.offer == generator.offer(number) }
-  claim if series == :banquet { result.offer == banquets.offer(number) }
+  claim result.offer == generator.offer(series, number)
   claim result.market.ledger.is_empty()
 
-  offer = match series {
-    :auction => generator.offer(number)
-    :banquet => banquets.offer(number)
-  }
-
+  offer = generator.offer(series, number)
   Session { number, market: Market(offer.auction), offer }
 }
 
 pub fn Session.overview(self) -> Text {
   title = match @offer.series {
-    :auction => "=== Auction {@number}: {generator.level_of(@number).title} ==="
+    :auction => "=== Auction {@number}: {levels.level_of(@number).title} ==="
     :banquet => "=== Banquet {@number} ==="
   }
 
@@ -55,20 +51,11 @@ pub fn Session.respond(edit self, command: Command) -> Text? {
   // Every command is answered. Only generating another auction can panic, and the recursions go no
   // deeper than there are crates.
   claim terminates
-  claim never panics except [
-    banquets.offer,
-    generator.offer,
-    drafts.least_purse,
-    plans.follow,
-    "deep recursion",
-  ]
+  claim never panics except [generator.offer, drafts.least_purse, plans.follow, "deep recursion"]
 
   // That list excuses a function whoever calls it, so the other commands mustn't call them at all.
   claim if command is not (:next | :auction(_) | :banquet(_)) {
-    banquets.offer never called
-      and generator.offer never called
-      and drafts.least_purse never called
-      and plans.follow never called
+    generator.offer never called and drafts.least_purse never called and plans.follow never called
   }
 
   // A hint changes nothing and tells the truth. A winner is just told of the win again.
