@@ -1,6 +1,7 @@
 import ./generator { offer }
 import ./market { Market }
 import ./plans
+import ./samples { each_redrawn_number }
 
 test "each level has its size and its tempers" {
   (number, crates, rivals, tempers) =
@@ -34,5 +35,12 @@ test "every fish has a rival who wants it, and the cook can pay for most crates 
 
 test "an old salt has to buy a crate just to deny it to a rival" {
   found = offer(:auction, 16)
+  expect found.solution.count(move => move == :buy) > found.auction.list.size
+}
+
+test "an auction that replaces one whose win was wrongly credited is still an old salt's" {
+  set_time_limit(120s)
+  found = offer(:auction, each_redrawn_number(:auction))
+  expect (found.auction.crates.size, found.auction.rivals.size) == (9, 3)
   expect found.solution.count(move => move == :buy) > found.auction.list.size
 }

@@ -218,6 +218,12 @@ pub fn Model.explain_win(self, plan: Str) -> List<(Text, Text)> {
   explained
 }
 
+// Those that the winner is told of: all at a banquet, and otherwise just the first.
+pub fn Model.explanations_told(self, plan: Str, is_banquet: Bool) -> List<(Text, Text)> {
+  explained = @explain_win(plan)
+  if is_banquet { explained } else { [explained[0]] }
+}
+
 // The line that `hint more` adds for a rival, read from the last of their lines in the explanation.
 pub fn Model.target_for(self, name: Str, explained: [(Text, Text)]) -> Text? {
   (_, lines) = try explained.first_where(((other, _)) => other == name)

@@ -1,6 +1,7 @@
 // Auctions and helpers that several modules' tests share.
 import ./auction { Auction, Coins, Fish, Price, Rival, Temper, Want }
 import ./market { Market, Move }
+import ./offers { Number, Series }
 
 pub fn rival(name: Str, purse: Coins, wants: [(Fish, Price)], temper: Temper = :steady) -> Rival {
   Rival { name, purse, wants: wants.map(((fish, price)) => Want { fish, price }), temper }
@@ -33,4 +34,21 @@ pub fn after(auction: Auction, moves: [Move]) -> Market {
   var market = Market(auction)
   for move in moves { expect market.settle(move) }
   market
+}
+
+// Enough of a series to reach every level, or several banquets that were drawn.
+pub fn each_early_number(series: Series) -> Number {
+  match series {
+    :auction => each(1..=17)
+    :banquet => each(1..=8)
+  }
+}
+
+// The search turns down a board for each of these, whose win would be credited to a rival who made
+// no difference.
+pub fn each_redrawn_number(series: Series) -> Number {
+  match series {
+    :auction => each(2402, 4013115311796737718)
+    :banquet => each(137, 149, 391, 482, 569)
+  }
 }

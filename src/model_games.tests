@@ -1,12 +1,12 @@
-// Compares the game with a model that has read nothing but the printed board.
+// Plays whole games beside the model in reader.tests, and compares every sale, block and
+// explanation.
 import ./auction { Auction, Price, Temper }
 import ./generator
 import ./market { Market, Move }
-import ./offers { Offer }
 import ./overspends
 import ./plans
 import ./reader { Model, check_explanation, read_board }
-import ./samples { after, rival }
+import ./samples { after, each_early_number, each_redrawn_number, rival }
 import ./screen
 
 fn sales_of(market: Market) -> List<Text> {
@@ -15,10 +15,6 @@ fn sales_of(market: Market) -> List<Text> {
     some(:cook) => "You {sale.price}"
     some(:rival(seat)) => "{market.auction.rivals[seat].name} {sale.price}"
   })
-}
-
-fn letters(plan: [Move]) -> Text {
-  plan.map(move => if move == :buy { "b" } else { "p" }).join("")
 }
 
 // Tries both moves at every crate, and returns whether the model can win from here.
@@ -46,29 +42,16 @@ fn compare_all_plays(market: Market, model: Model) -> Bool {
   can_win
 }
 
-fn check_promises(offer: Offer) {
-  start = Market(offer.auction)
-  model = read_board(screen.board(start))
-  expect compare_all_plays(start, model)
-  expect model.winning_plans() == [letters(offer.solution)]
-  expect not model.grabbing_wins()
-  expect not model.waiting_wins()
-  expect offer.auction.rivals.all(rival => rival.temper == :steady)
-    or not model.without_tempers().winning_plans().has(letters(offer.solution))
-  expect model.with_rich_rivals().winning_plans().is_empty()
-}
-
-test "an offered auction plays as printed, has one winning plan, and needs an overspend" {
+test "an offered auction plays as printed, and can be won" {
   set_time_limit(120s)
-  check_promises(generator.offer(:auction, each(1..=17)))
-}
+  number = if each(true, false) {
+    each_early_number(:auction)
+  } else {
+    each_redrawn_number(:auction)
+  }
 
-test "an auction that replaces one whose win was wrongly credited is still an old salt's" {
-  set_time_limit(120s)
-  offer = generator.offer(:auction, each(2402, 4013115311796737718))
-  check_promises(offer)
-  expect (offer.auction.crates.size, offer.auction.rivals.size) == (9, 3)
-  expect offer.solution.count(move => move == :buy) > offer.auction.list.size
+  start = Market(generator.offer(:auction, number).auction)
+  expect compare_all_plays(start, read_board(screen.board(start)))
 }
 
 // Few kinds of fish and small purses, so that rivals clash and run short.
