@@ -1,4 +1,5 @@
 import ./reader { Model, check_explanation, check_ledger, read_board }
+import ./samples { each_early_number, each_redrawn_number }
 
 // Asks for both hints at every position that play can reach, and compares them with the model's.
 // `last_chance` is the latest crate before this one from which the model could win.
@@ -41,27 +42,11 @@ fn compare_all_hints(
 
 test "wherever the player stands, a hint names a rival who matters, or the crate that lost it" {
   set_time_limit(120s)
-  var game = Session(:auction, each(1..=17))
+  series = each(Series.all)
+  var game = Session(series, each_early_number(series))
   model = read_board(screen.board(game.market))
-  explained = model.explain_win(model.winning_plans()[0])
-  compare_all_hints(edit game, model, explained[..1], last_chance: 0)
-}
-
-test "a winner is told of the overspend that the model finds" {
-  set_time_limit(120s)
-  var game = Session(:auction, each(1..=17))
-  model = read_board(screen.board(game.market))
-  (_, explanation) = model.explain_win(model.winning_plans()[0])[0]
-  answer = game.respond(:moves(game.offer.solution)) else panic("a win doesn't end the game")
-  expect answer.contains(" left.\n\n{explanation}\nYour list is complete")
-  check_explanation(explanation, screen.ledger(game.market))
-}
-
-test "wherever the player stands in a banquet, the hint is the model's" {
-  set_time_limit(120s)
-  var game = Session(:banquet, each(1..=8))
-  model = read_board(screen.board(game.market))
-  compare_all_hints(edit game, model, model.explain_win(model.winning_plans()[0]), last_chance: 0)
+  explained = model.explanations_told(model.winning_plans()[0], is_banquet: series == :banquet)
+  compare_all_hints(edit game, model, explained, last_chance: 0)
 }
 
 // Compares the prompt with the model at every position that play can reach, won or lost too.
@@ -82,36 +67,29 @@ test "every play of a banquet goes as its board says, and ends just when the mod
   compare_all_prompts(edit game, read_board(screen.board(game.market)))
 }
 
-test "a banquet's winner is told of every overspend that the model finds" {
+test "a winner is told of the overspends that the model finds" {
   set_time_limit(120s)
-  var game = Session(:banquet, each(1..=8))
+  series = each(Series.all)
+  var game = Session(series, each_early_number(series))
   model = read_board(screen.board(game.market))
-  explanations = model.explain_win(model.winning_plans()[0]).map(((_, lines)) => lines)
+  explained = model.explanations_told(model.winning_plans()[0], is_banquet: series == :banquet)
+  explanations = explained.map(((_, lines)) => lines)
   ending = game.respond(:moves(game.offer.solution)) else panic("a win doesn't end the game")
   expect ending.contains(" left.\n\n{explanations.join("\n\n")}\nYour list is complete")
   for lines in explanations { check_explanation(lines, screen.ledger(game.market)) }
 }
 
-// Wins the game, and returns the rivals who explain the win though their purses made no difference.
-fn wrongly_credited(series: Series, number: Number) -> List<Text> {
-  var game = Session(series, number)
+test "a win isn't credited to a rival who made no difference" {
+  set_time_limit(120s)
+  series = each(Series.all)
+  var game = Session(series, each_redrawn_number(series))
   model = read_board(screen.board(game.market))
   [plan] = model.winning_plans() else panic("just one plan wins")
   ending = game.respond(:moves(game.offer.solution)) else panic("a win doesn't end the game")
   credited = ending.lines()
     .filter_map(line => line.strip_prefix("You let ").map(rest => "{rest.cut(' ').0}"))
   expect not credited.is_empty()
-  credited.filter(name => not model.purse_matters(name, plan))
-}
-
-test "an auction's win isn't credited to a rival who made no difference" {
-  set_time_limit(120s)
-  expect wrongly_credited(:auction, each(2402, 4013115311796737718)) == []
-}
-
-test "a banquet's win isn't credited to a rival who made no difference" {
-  set_time_limit(120s)
-  expect wrongly_credited(:banquet, each(137, 149, 391, 482, 569)) == []
+  expect credited.filter(name => not model.purse_matters(name, plan)) == []
 }
 
 type Crate = Int where -1 <= it <= 15
