@@ -66,6 +66,15 @@ fn first_number(words: [Str]) -> Int {
   words.filter_map(word => word.to_int()).first() else panic("there's a number")
 }
 
+// Whether the game has ended for the player: the list is full, or some fish has fewer crates left
+// than the cook needs.
+pub fn Model.is_decided(self) -> Bool {
+  @missing.is_empty() or @missing.any(fish => @left(fish) < @needed(fish))
+}
+
+// Whether the list is full, or every crate has gone. A lost auction can be decided before it's
+// over. The searches sell on until it's over, so that they don't rely on the rule for an early
+// loss.
 pub fn Model.is_over(self) -> Bool { @missing.is_empty() or @sales.size == @fish.size }
 
 fn Model.needed(self, fish: Str) -> Int { @missing.count(other => other == fish) }
@@ -391,9 +400,4 @@ pub fn check_explanation(explanation: Str, ledger: Str) {
   }
 
   expect rows[0][column - 4] == "{lure_price + also_spent + left}"
-}
-
-// Whether the cook has all that they need, or can't get it because a fish has sold out.
-pub fn Model.is_decided(self) -> Bool {
-  @missing.is_empty() or @missing.any(fish => @left(fish) < @needed(fish))
 }
