@@ -1,16 +1,36 @@
 # Let the Price Fall
 
-A shopping puzzle at a falling-price fish auction, played a line at a time in a terminal. You're a
-cook with a list, and too few coins to outbid everyone. Every rival's purse and habits are printed,
-and the only way to fill your list is to let one of them overspend.
+This is a shopping puzzle at a fish auction, which you play a line at a time in a terminal. You're a cook
+with a list, and you have too few coins to outbid everyone. But every rival's purse and habits are printed,
+so you can plan ahead. Let a rival spend too much early, and they can't outbid you later.
 
-    stet build            # writes tmp/main
-    tmp/main              # starts with auction 1
-    tmp/main 10           # starts with auction 10
-    tmp/main --banquet    # starts with banquet 1
-    tmp/main --banquet 3  # starts with banquet 3
+## A first game
+Run `stet build` once, and then `tmp/main` to play. This command makes all five moves of the first auction,
+and wins it:
 
-Auction 1 opens like this:
+    $ echo 'pass buy pass pass buy' | tmp/main
+    LET THE PRICE FALL
+
+    You're a cook with a list, and too few coins to outbid everyone. Each crate's
+    price falls until someone takes it. A rival takes it at their price, or at all
+    the coins they have left if that's less. You can step in first at that same
+    price (buy), or let them spend (pass). Type help for the rules and commands.
+
+    === Auction 1: Apprentice ===
+    You start with 14 coins. Your list (*): eel and squid.
+
+    The crates in order, and the price at which each rival usually takes one:
+      Crate  Fish     Pavel  Otto
+          1  squid *      -    10
+          2  eel *        4     8
+          3  cod          8    12
+          4  eel *        4     8
+          5  squid *      -    10
+
+    What the rivals start with, and their tempers:
+      Pavel  26 coins  steady: keeps to the usual prices
+      Otto   26 coins  steady: keeps to the usual prices
+    Ties go to you, and then to the rivals in this order.
 
     Crate 1 of 5: squid, on your list
       Pavel  26 coins  doesn't want it
@@ -18,137 +38,104 @@ Auction 1 opens like this:
       25 24 23 22 21 20 19 18 17 16 15 14 13 12 11 10!
     Otto reaches for it. You have 14 coins, and need eel and squid.
     Buy at 10, or pass?
-
-Type `buy` or `pass`, or several moves at once, as in `p b p`. `undo` and `rewind 2` take sales back,
-`ledger` lists them, `board` shows the habits again, and `hint` says whether you can still win,
-and whose purse to watch, if one that still matters has coins in it. `next` and `auction 7` change the
-auction, `help` has the full rules, and `quit` leaves.
-
-If a crate costs more than you have, the game says "You can't pay 13, so pass." You still type the pass.
-It doesn't mean that you've gone wrong, since most winning plans have such a crate.
-
-If you're stuck, `hint more` says what `hint` does, and adds a target for that purse:
-
-    You can still win from here. Watch Otto's purse.
-    Get Otto down to 4 coins by crate 5.
-
-If you go on to win, Otto has just 4 coins when crate 5 comes up, and you buy it. Once he's down to 4,
-that line becomes:
-
-    Otto is already down to 4 coins, low enough for crate 5.
-
-Only a rival who would explain your win has a target, and only until its crate has gone. Otherwise the
-line is "There's no target for now." If you've won, or no plan wins, you get just the plain hint.
-
-When you win, the game shows where a rival's coins went. It's always a rival whose purse made a difference:
+    Otto takes crate 1 (squid) at 10, and has 16 coins left.
+    You take crate 2 (eel) at 8, and have 6 coins left.
+    Otto takes crate 3 (cod) at 12, and has 4 coins left.
+    Pavel takes crate 4 (eel) at 4, and has 22 coins left.
+    You take crate 5 (squid) at 4, and have 2 coins left.
 
     You let Otto have crate 1 at 10.
     Otto also spent 12 coins on crate 3.
     That left Otto 4 coins, too few to top the 4 that you paid for crate 5.
+    Your list is complete, with 2 coins to spare. Dinner is served!
+    Type next for another auction.
+
+Buying the first squid would have cost you 10 coins. You let Otto have it, and got the second for 4.
+
+## How to play
+Each crate's price falls from 25 until a rival reaches for it. They do so at their own price, or at all the
+coins they have left if that's less. You never name a price. You either buy the crate at theirs, or pass and
+let them have it. If no rival bids, you can have it for 1 coin, or else it goes unsold. Ties go to you, and
+then to the rival who is listed first.
+
+You win as soon as your list is full, and you lose as soon as a fish has fewer crates left than you need.
+If you can't pay for a crate, you still have to type the pass. That needn't mean that you've gone wrong.
+
+| Type | To |
+|-|-|
+| `buy` or `pass` | decide on a crate, or on several at once, as in `p b p` |
+| `undo` or `rewind 2` | take back the last sale, or go back to crate 2 |
+| `ledger` or `board` | see the sales so far, or the crates and the rivals' habits |
+| `hint` | learn whether you can still win, and whose purse to watch or where you went wrong |
+| `hint more` | get a target too, such as "Get Otto down to 4 coins by crate 5." |
+| `auction 7` or `banquet 3` | open that puzzle |
+| `next` | open the next auction, or in a banquet, the next banquet |
+| `help` or `quit` | read the full rules, or leave |
+
+Nothing is saved, and every puzzle is open from the start. `tmp/main 10` begins with auction 10, and
+`tmp/main --banquet 3` with banquet 3. A number always gives the same puzzle.
+
+The auctions get harder as the rivals gain tempers, which move their prices in ways that the board explains.
 
 | Auctions | Level | What's new |
 |-|-|-|
-| 1 | Apprentice | Two steady rivals |
-| 2 to 5 | Line cook | One temper in each: stubborn, rash, anxious, jealous |
-| 6 to 9 | Sous chef | Three rivals, and three fish to get |
-| 10 to 14 | Head chef | Ten crates, and all four tempers at once |
-| 15 and up | Old salt | You have to buy a crate that you don't need, to deny it to a rival |
+| 1 | Apprentice | There are two steady rivals. |
+| 2 to 5 | Line cook | Each brings in one temper: stubborn, rash, anxious or jealous. |
+| 6 to 9 | Sous chef | There are three rivals, and three fish to get. |
+| 10 to 14 | Head chef | There are ten crates, and all four tempers at once. |
+| 15 and up | Old salt | You have to buy a crate that you don't need, to deny it to a rival. |
 
-Auctions are generated from their numbers. An Old salt's can take a second or two to find.
+Banquets are a second series of longer auctions, numbered from 1. Each has 14 crates, one rival of each of
+those four tempers, and a list of five crates of three kinds of fish, such as "3 crab, squid and tuna".
+Banquet 1 is a fixed board that the game's owner chose. Every other puzzle is generated from its number.
 
-## Banquets
-Banquets are a second, deeper series, numbered from 1. `banquet 3` opens one, `next` then opens the next
-banquet, and `auction 7` goes back to the auctions.
-
-A banquet has 14 crates, four rivals with a different temper each, and a list of five crates of three
-kinds of fish, such as "3 crab, squid and tuna". You need a fish until you have its whole count, and you
-lose as soon as too few of its crates are left. The heading warns you when there's none to spare.
-
-There are at least 200 ways to play each banquet. Just one wins, and at least two rivals overspend in it.
-A win is explained for each of them, and a hint names the first of them whose purse still matters and
-isn't empty. All else works as in any auction. Banquet 1 is a fixed board. The others are generated from
-their numbers, usually in under half a second.
+## Limits
+- Meeting a target may not be enough to win. In auction 1, `p b p` gets Otto down to 4 coins, and buying
+  crate 4 still loses.
+- There isn't always a target. Only a rival who would explain your win has one, and only until its crate
+  has gone.
+- A win is explained by a crate that you let a rival have, but they might have run short even without it.
+- An Old salt's auction can take a second or two to generate. A banquet usually takes under half a second,
+  and a few seconds at most.
+- The game stops with a panic if a million attempts give no puzzle for a number. No number is known or
+  expected to do that. The hardest level takes about 10,000 attempts on average, and a banquet about 50.
 
 ## What's proved
-From here on, "auction" covers banquets too, unless it has a number.
+These hold in every auction and banquet. The proofs cover what the game works out, and not how it reads your
+command or prints the answer. The exception is a hint, whose words are proved too, apart from how a target's
+coins are printed. NOTES.md has the exact rules.
 
-The proofs cover what the game works out. Reading your command and printing the answer are only tested,
-and that includes announcing a win or a loss. The one exception is a hint, whose words are proved too,
-apart from how a target's coins are printed.
+- Rivals bid exactly as their habits say. Nobody spends coins that they don't have, and only a crate's one
+  buyer pays for it.
+- Each sale goes to the right buyer at the right price, and you win or lose just when the rules say so.
+- Each command changes only what it should. Going back restores everything, and a hint changes nothing.
+- Every command ends. None panics, except in generating a puzzle, or if the stack runs out.
+- The explanation of a win picks the right rivals. Its figures are your ledger's, and they add up to each
+  of those rivals' whole purse.
+- A hint says that you can still win exactly when you can. Otherwise it names the last crate from which
+  you could. It names a rival only if they have coins, and their purse matters to your winning.
+- Every win meets the targets that you were given, and you're told to get a purse down only if it's too high.
 
-Sales
-- Every bid is exactly what the rival's habits give: their usual price, moved by their temper, and cut
-  to their coins and to 25. `src/habits.stet` states those rules apart from the code that bids.
-- Nobody spends more than their purse, and only a crate's buyer pays for it.
-- A crate goes to at most one buyer. If you pass, that's the first rival with the highest bid. If you
-  buy, you pay that bid, or 1 if there's none, and you're refused only if you can't pay.
-- You've won just when you have every crate that your list counts, and lost just when some fish has
-  fewer crates left than you need.
+Each puzzle is also checked before it's offered, and the game tries another if it fails. It's proved that
+only a puzzle like this gets past those checks:
 
-Commands
-- You're always in an auction that was checked, and every sale in your ledger followed those rules.
-- A line of moves is made in order, and stops at the end of the auction or at a crate you can't pay for.
-- `undo` goes back one crate, and `rewind N` to crate N if it has gone. Each brings back exactly the
-  earlier ledger, from which every purse and bid is worked out.
-- `auction N` and `banquet N` open that one at its start, and `next` the next of its series, if there is
-  one. No other command changes anything, not even a hint.
-- Every command ends. None panics, except in generating an auction, or if the stack runs out.
-
-Explaining a win
-- Each overspend that explains your win is in your own ledger. You let the rival have a crate that you
-  needed and could pay for. Later you bought a needed crate, which would have cost more if they had just
-  been handed back the price of the last one that you let them have in that way. The rival might have run
-  short even without that crate.
-- To explain a banquet's win, the game picks every rival who overspent, each at your earliest such purchase.
-  They come in the order of those purchases, and for the same purchase, in the order in which you first
-  let them have such a crate. For any other win, it picks just the first.
-- The figures are your ledger's: the other crates that the rival bought before your purchase, in order,
-  what those cost in all, and the coins that were left. With the crate that you let go, they add up to the
-  rival's whole purse. The coins left are never more than you paid.
-
-Hints
-- Until you've won, a hint says that you can still win exactly when you can. If you can't, the crate
-  that it names is the last from which you could, and rewinding to it makes the auction winnable again.
-- While you can still win, a hint names a rival who has at least 1 coin and whose purse matters, if there
-  is one, and otherwise nobody. A purse matters if your remaining winning moves would fail with 999 coins
-  in it. No rival has more than 999 coins, and nobody with that many could run short.
-- Of those rivals, it names the first who would explain your win. If none would, it names the richest, and
-  a tie goes to the one who is listed first.
-- `hint more` says exactly what `hint` does. While you can still win and haven't yet, it adds just one line,
-  and otherwise none. That line is a target just when the hint names a rival who would explain your win by
-  a crate that's on the block or still to come. Otherwise it says that there's no target for now.
-- A target tells you to get a purse down just when that purse is above it. Otherwise the rival has exactly
-  the target's coins, and it says so.
-- However you go on to win, that rival has just the target's coins when its crate comes up, and you buy
-  that crate. They're the same coins and crate that explain the win.
-
-## What's checked at run time
-Each auction is checked before it's offered, and the generator tries another if it fails. It's proved
-that no auction gets past those checks unless:
-- It can be won, by just one plan, which brings about an overspend.
-- Grabbing each needed fish at the first chance loses it, and so does waiting until there's none to spare.
-- Every plan would lose if each rival had 999 coins.
-- Its solution would fail if any one rival who explains the win had started with 999 coins.
-- Its solution would fail without the tempers, if there are any.
-- Nobody starts with more than 999 coins, and it has at most 39 crates.
-- If it's a banquet, the first too, it has at least 200 plays, and at least two rivals overspend in the
-  one that wins.
+- Just one plan wins, and a rival overspends in it. A banquet has at least 200 ways to play, and at least two
+  rivals who overspend.
+- You lose if you grab each fish that you need at the first chance, or if you always wait until there's none
+  to spare. If there are tempers, the winning plan would fail without them.
+- Nobody starts with more than 999 coins, and there are at most 39 crates, so 999 coins could never run short.
+- No plan would win if every rival were that rich. The winning plan would fail if even one of those who
+  explain the win were.
 
 ## What's only tested
-To test what's printed, a separate model reads the board's text and plays by it.
-- That the board prints the habits that the bids follow, and that the block shows the right purses,
-  bids and price, what a rival who is short would pay, what you still need, when there's none to
-  spare, and when you have to pass. The model is compared with the game on every possible play of auctions
-  1 to 17, of banquets 1 to 8, and of random small ones.
-- That a loss gives the right fish and counts, on every play of banquets 1 to 8.
-- That the ledger shows the right sales and purses, in random sittings at auctions 9 and 12 and banquet 1.
-- That the lines that explain a win print the right rivals, in order, with the right figures. They're
-  compared with the model's, and read back against the printed ledger, in auctions 1 to 17, in banquets
-  1 to 8 and on every win of random small ones.
-- That a target's coins are printed rightly, both the number and "coin" or "coins". Both hints are compared
-  with the model's wherever you can stand in auctions 1 to 17 and banquets 1 to 8.
-- That the generator finds an auction for a number without panicking, and that it suits its level. It
-  gives up after a million attempts, and the hardest level takes about 10,000 on average.
-- That a banquet has its 14 crates, four tempers and list of five, and is found soon. It takes about 50
-  attempts on average.
-- Reading a command, and the rest of what's printed.
+To test what's printed, a separate model reads the board's text, plays by it, and is compared with the game.
+
+- The board, and what's shown of each crate, are compared on every possible play of auctions 1 to 17,
+  banquets 1 to 8 and small random auctions. So are the lines that explain a win.
+- Both hints, including a target's coins, are compared wherever you can stand in those numbered auctions and
+  banquets. The announcement of a loss is compared on every play of those banquets.
+- The ledger is compared in random sittings at auctions 9 and 12 and banquet 1.
+
+Other tests try some numbers, to see that each soon gives a puzzle, that it suits its level or has a banquet's
+shape, and that its board hasn't changed. Reading a command and the rest of what's printed are tested by
+examples, including the one above.

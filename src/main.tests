@@ -555,3 +555,15 @@ test "each sitting in test/transcripts is printed word for word" with scenarios 
     expect (name, printed.join("\n")) == (name, lines[1..].join("\n"))
   })
 }
+
+const readme: [u8] = embed "../README.md"
+
+test "the README's example runs as shown" with scenarios {
+  with_game(() => {
+    moves = "pass buy pass pass buy"
+    game = sitting("", [moves])
+    shown = "$ echo '{moves}' | tmp/main\n{game.opening}\n{game.last_answer()}"
+    indented = shown.lines().map(line => if line.is_empty() { "" } else { "    {line}" })
+    expect readme.contains("\n\n{indented.join("\n")}\n\n")
+  })
+}
