@@ -9,7 +9,6 @@ import ./hints
 import ./levels
 import ./market { Market, Move }
 import ./offers { Number, Offer, Series }
-import ./overspends { Overspend }
 import ./plans
 import ./screen
 
@@ -93,10 +92,10 @@ pub fn Session.respond(edit self, command: Command) -> Text? {
     :hint | :hint_more if @market.status() == :won => @prompt()
     :hint => hints.hint(@offer, @market)
     :hint_more => hints.hint_more(@offer, @market)
-    :next => @open(
-      @offer.series,
-      @number.checked_add(1) else return "This is the very last {@offer.series}.",
-    )
+    :next => {
+      number = @number.checked_add(1) else return "This is the very last {@offer.series}."
+      @open(@offer.series, number)
+    }
     :auction(number) => @open(:auction, number)
     :banquet(number) => @open(:banquet, number)
     :help => help.rules_and_commands
